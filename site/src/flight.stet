@@ -1,0 +1,52 @@
+// How the balloon moves. Nothing here knows about the wedding underneath it.
+
+// The lawn's spaces are numbered from 1, and the lake comes after the last of them.
+pub const last_space = 10
+pub const lake = last_space + 1
+
+// The height that the balloon loses each turn.
+pub const sink = 4
+
+pub const biggest_card = 6
+
+pub type Card = Int where 1 <= it <= biggest_card
+pub type Heat = Int where 0 <= it <= biggest_card
+pub type Place = Int where 1 <= it <= lake
+
+pub data Flight { space: Place, height: Int, heat_next_turn: Heat = 0, heat_in_two_turns: Heat = 0 }
+
+pub fn Flight.after_burn(self, card: Card) -> Flight { Flight { ..self, heat_in_two_turns: card } }
+
+// Nothing lies beyond the lake, so a balloon that has reached it drifts no further.
+pub fn Flight.after_drift(self) -> Flight {
+  claim if @space < lake { result.space == @space + 1 }
+  claim result.height >= 0
+
+  Flight {
+    space: min(@space + 1, lake),
+    height: max(@height - sink + @heat_next_turn, 0),
+    heat_next_turn: @heat_in_two_turns,
+  }
+}
+
+pub fn Flight.is_down(self) -> Bool { @height <= 0 or @space == lake }
+
+// Where the balloon would come down on a bare lawn, if it burned nothing more.
+pub fn Flight.landing(self) -> Place {
+  decreases lake - @space
+  claim result >= @space
+  claim (result == @space) == @is_down()
+
+  if @is_down() { @space } else { @after_drift().landing() }
+}
+
+// A card does nothing on the next turn, and lifts by its number on the one after, whatever is
+// burned in between. After that its heat is gone.
+pub proof fn heat_arrives_on_time(start: Flight, card: Card, next_card: Card) {
+  spec first = start.after_burn(card).after_drift()
+  spec second = first.after_burn(next_card).after_drift()
+  claim first.height == start.after_drift().height
+  claim second.height == max(first.height - sink + card, 0)
+  claim first.after_drift().height == second.height
+  claim second.heat_next_turn == next_card and second.heat_in_two_turns == 0
+}
