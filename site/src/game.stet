@@ -1,0 +1,104 @@
+// The duel: who holds which cards, and the three steps of a turn.
+import ./flight { Card, Flight }
+import ./lawn { Ending, Lawn, Piece }
+
+// A hand is dealt from these. The photographer knows the deck, but not which cards were dealt.
+pub const deck: List<Card> = [1, 1, 2, 2, 2, 3, 3, 4, 4, 5, 5, 6, 6]
+pub const hand_size = 7
+
+pub data Move { piece: Piece, card: Card }
+
+// Everything that's face up, and so all that the photographer is ever shown.
+pub type Board {
+  pub readonly balloon: Flight,
+  pub readonly lawn: Lawn,
+  pub readonly spent: List<Card> = [],
+  pub readonly held: List<Card> = [],
+}
+  // The photographer holds only cards that the pilot has spent.
+  claim every card: Card {
+    @held.count(it => it == card) <= @spent.count(it => it == card)
+  }
+
+pub data Game { board: Board, hand: List<Card> }
+
+pub fn Board.new(balloon: Flight, lawn: Lawn) -> Board {
+  claim result.balloon == balloon and result.lawn == lawn
+  claim result.spent.is_empty() and result.held.is_empty()
+
+  Board { balloon, lawn }
+}
+
+pub fn Board.ending(self) -> Ending? { @lawn.ending(@balloon) }
+
+// The first step. The card goes from the pilot's hand to the photographer, and its heat sets off.
+// Nothing happens if there's no such card in the hand.
+pub fn Game.after_burn(self, card: Card) -> Game {
+  claim if @hand.has(card) {
+    result.board.balloon == @board.balloon.after_burn(card)
+      and result.board.spent == @board.spent + [card]
+      and result.board.held == @board.held + [card]
+      and result.board.lawn == @board.lawn
+  } else {
+    identical(result, self)
+  }
+
+  claim every other: Card {
+    result.hand.count(it => it == other) + result.board.spent.count(it => it == other)
+      == @hand.count(it => it == other) + @board.spent.count(it => it == other)
+  }
+
+  position = @hand.find(card) else return self
+  var hand = @hand
+  _ = hand.remove(position)
+  board = Board {
+    balloon: @board.balloon.after_burn(card),
+    lawn: @board.lawn,
+    spent: @board.spent + [card],
+    held: @board.held + [card],
+  }
+
+  Game { board, hand }
+}
+
+// The second step, if the photographer wants it. This is none for a move that isn't allowed.
+pub fn Board.after_move(self, move: Move) -> Board? {
+  spec moved = @lawn.after_move(move.piece, move.card, @balloon.landing())
+  claim (result is not none) == (@held.has(move.card) and moved is not none)
+  claim if result is some(next) {
+    next.lawn == moved
+      and next.balloon == @balloon
+      and next.spent == @spent
+      and next.held.size == @held.size - 1
+      and next.held.count(it => it == move.card) == @held.count(it => it == move.card) - 1
+  }
+
+  position = try @held.find(move.card)
+  lawn = try @lawn.after_move(move.piece, move.card, @balloon.landing())
+  var held = @held
+  _ = held.remove(position)
+  Board { balloon: @balloon, lawn, spent: @spent, held }
+}
+
+// The third step.
+pub fn Board.after_drift(self) -> Board {
+  claim result.balloon == @balloon.after_drift()
+  claim result.lawn == @lawn and result.spent == @spent and result.held == @held
+
+  Board { ..self, balloon: @balloon.after_drift() }
+}
+
+// The moves that the photographer could make now.
+pub fn Board.moves(self) -> List<Move> {
+  claim every move: Move { result.has(move) == (@after_move(move) is not none) }
+
+  var moves = List<Move>()
+  for piece in Piece.all {
+    for card in 1..=flight.biggest_card {
+      move = Move { piece, card }
+      if @after_move(move) is not none { moves.push(move) }
+    }
+  }
+
+  moves
+}

@@ -1,0 +1,24 @@
+const wedding = Lawn { couple: 2, marquee: 3, cake: 8, band: 10 }
+
+fn start() -> Game {
+  Game { board: Board(Flight { space: 1, height: 9 }, wedding), hand: [2, 3, 3] }
+}
+
+test "one copy of a burned card goes to the photographer" {
+  game = start().after_burn(3)
+  expect game.hand == [2, 3] and game.board.held == [3]
+}
+
+test "a card that isn't in the hand can't be burned" { expect start().after_burn(6) == start() }
+
+test "the photographer can spend a card only once" {
+  board = start().after_burn(3).board
+  moved = board.after_move(Move { piece: :cake, card: 3 }) else panic("the cake can move")
+  expect moved.lawn.cake == 5 and moved.held.is_empty() and moved.moves().is_empty()
+}
+
+test "the photographer's moves are those that the held cards allow" {
+  expect start().board.moves().is_empty()
+  expect start().after_burn(2).board.moves()
+    == [Move { piece: :couple, card: 2 }, Move { piece: :cake, card: 2 }]
+}
