@@ -7,29 +7,32 @@ pub const lake = last_space + 1
 // The height that the balloon loses each turn.
 pub const sink = 4
 
+pub const highest_start = 9
 pub const biggest_card = 6
 
 pub type Card = Int where 1 <= it <= biggest_card
 pub type Heat = Int where 0 <= it <= biggest_card
 pub type Place = Int where 1 <= it <= lake
 
+// Even the biggest card only just beats the sinking, which limits how high a balloon can get.
 pub data Flight { space: Place, height: Int, heat_next_turn: Heat = 0, heat_in_two_turns: Heat = 0 }
+  where 0 <= height <= highest_start + (space - 1) * (biggest_card - sink)
 
 pub fn Flight.after_burn(self, card: Card) -> Flight { Flight { ..self, heat_in_two_turns: card } }
 
 // Nothing lies beyond the lake, so a balloon that has reached it drifts no further.
 pub fn Flight.after_drift(self) -> Flight {
   claim if @space < lake { result.space == @space + 1 }
-  claim result.height >= 0
 
+  if @space == lake { return self }
   Flight {
-    space: min(@space + 1, lake),
+    space: @space + 1,
     height: max(@height - sink + @heat_next_turn, 0),
     heat_next_turn: @heat_in_two_turns,
   }
 }
 
-pub fn Flight.is_down(self) -> Bool { @height <= 0 or @space == lake }
+pub fn Flight.is_down(self) -> Bool { @height == 0 or @space == lake }
 
 // Where the balloon would come down on a bare lawn, if it burned nothing more.
 pub fn Flight.landing(self) -> Place {
@@ -43,6 +46,8 @@ pub fn Flight.landing(self) -> Place {
 // A card does nothing on the next turn, and lifts by its number on the one after, whatever is
 // burned in between. After that its heat is gone.
 pub proof fn heat_arrives_on_time(start: Flight, card: Card, next_card: Card) {
+  require start.space + 2 <= lake
+
   spec first = start.after_burn(card).after_drift()
   spec second = first.after_burn(next_card).after_drift()
   claim first.height == start.after_drift().height

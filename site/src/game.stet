@@ -102,3 +102,12 @@ pub fn Board.moves(self) -> List<Move> {
 
   moves
 }
+
+// The second and third steps together. A move that isn't allowed counts as no move.
+pub fn Game.after_reply(self, reply: Move?) -> Game {
+  claim result.board.balloon == @board.balloon.after_drift()
+  claim result.hand == @hand
+
+  moved = if reply is some(move) { @board.after_move(move) } else { none }
+  Game { board: (moved else @board).after_drift(), hand: @hand }
+}

@@ -64,7 +64,7 @@ fn Lawn.is_blocked(self, from: Space, to: Space) -> Bool {
 pub fn Lawn.ending(self, balloon: Flight) -> Ending? {
   spec is_empty = balloon.space != @marquee
     and every piece: Piece { @space_of(piece) != balloon.space }
-  claim (result == :grass) == (balloon.height <= 0 and balloon.space <= last_space and is_empty)
+  claim (result == :grass) == (balloon.height == 0 and balloon.space <= last_space and is_empty)
   claim if result is none { not balloon.is_down() }
 
   (space, height) = (balloon.space, balloon.height)
@@ -74,7 +74,7 @@ pub fn Lawn.ending(self, balloon: Flight) -> Ending? {
   if space == @couple { return :couple }
   if space == @band { return :band }
   if space == @cake { return :cake }
-  if height <= 0 { :grass } else { none }
+  if height == 0 { :grass } else { none }
 }
 
 // What the basket is only just clearing, if anything.

@@ -1,0 +1,67 @@
+// Works out whether the pilot can be sure of landing, even against a photographer who sees the
+// hand.
+import ./flight { Card, biggest_card, lake }
+import ./game { Game, Move }
+
+// What "a safe landing against the best play" means: the pilot has a card such that, whatever the
+// reply, the same is true a turn later, and so on until the basket is on empty grass.
+pub spec fn is_winnable(position: Game) -> Bool {
+  lands_within(position, lake - position.board.balloon.space)
+}
+
+spec fn lands_within(position: Game, turns: Int) -> Bool {
+  if position.board.ending() is some(ending) { return ending == :grass }
+  if turns <= 0 { return false }
+  if position.hand.is_empty() {
+    return every reply: Move? { lands_within(position.after_reply(reply), turns - 1) }
+  }
+
+  any card in position.hand {
+    every reply: Move? {
+      lands_within(position.after_burn(card).after_reply(reply), turns - 1)
+    }
+  }
+}
+
+// This is asked at the start of a turn.
+pub fn can_land(position: Game) -> Bool {
+  decreases (lake - position.board.balloon.space, 1)
+  claim result == is_winnable(position)
+
+  if position.board.ending() is some(ending) { return ending == :grass }
+  if position.hand.is_empty() { return survives_every_reply(position) }
+  for card in 1..=biggest_card {
+    if position.hand.has(card) and survives_every_reply(position.after_burn(card)) { return true }
+  }
+
+  false
+}
+
+fn survives_every_reply(position: Game) -> Bool {
+  require position.board.balloon.space < lake
+  decreases (lake - position.board.balloon.space, 0)
+  claim result == every reply: Move? { is_winnable(position.after_reply(reply)) }
+
+  if not can_land(position.after_reply(none)) { return false }
+  for move in position.board.moves() {
+    if not can_land(position.after_reply(move)) { return false }
+  }
+
+  true
+}
+
+// A card after which the landing is still certain, if there is one.
+pub fn safe_card(position: Game) -> Card? {
+  require position.board.ending() is none
+  claim (result is not none) == (is_winnable(position) and not position.hand.is_empty())
+  claim if result is some(card) {
+    position.hand.has(card)
+      and every reply: Move? { is_winnable(position.after_burn(card).after_reply(reply)) }
+  }
+
+  for card in position.hand {
+    if survives_every_reply(position.after_burn(card)) { return card }
+  }
+
+  none
+}
