@@ -3,7 +3,7 @@ import ./flight { Card, Flight }
 import ./lawn { Ending, Lawn, Piece }
 
 // A hand is dealt from these. The photographer knows the deck, but not which cards were dealt.
-pub const deck: List<Card> = [1, 1, 2, 2, 2, 3, 3, 4, 4, 5, 5, 6, 6]
+pub const deck: List<Card> = [1, 1, 2, 2, 3, 3, 4, 4, 5, 5, 6, 6]
 pub const hand_size = 7
 
 pub data Move { piece: Piece, card: Card }

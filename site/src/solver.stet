@@ -50,7 +50,16 @@ fn survives_every_reply(position: Game) -> Bool {
   true
 }
 
-// A card after which the landing is still certain, if there is one.
+// Whether the landing is still certain after burning this card.
+pub fn is_safe(position: Game, card: Card) -> Bool {
+  require position.board.ending() is none
+  claim result
+    == (position.hand.has(card)
+      and every reply: Move? { is_winnable(position.after_burn(card).after_reply(reply)) })
+
+  position.hand.has(card) and survives_every_reply(position.after_burn(card))
+}
+
 pub fn safe_card(position: Game) -> Card? {
   require position.board.ending() is none
   claim (result is not none) == (is_winnable(position) and not position.hand.is_empty())
@@ -60,7 +69,7 @@ pub fn safe_card(position: Game) -> Card? {
   }
 
   for card in position.hand {
-    if survives_every_reply(position.after_burn(card)) { return card }
+    if is_safe(position, card) { return card }
   }
 
   none
