@@ -1,0 +1,13 @@
+import ./game { deck }
+
+test "every wedding is dealt seven cards of the deck, and allows a safe landing" {
+  dealt = each(Wedding.all).deal()
+  expect dealt.hand.size == 7 and dealt.board.ending() is none
+  expect dealt.hand.all(card => dealt.hand.count(it => it == card) <= deck.count(it => it == card))
+  expect solver.can_land(dealt)
+}
+
+test "the weddings are numbered from 1 to 30" {
+  expect numbered(1) == :ada and numbered(30) == :flora
+  expect numbered(0) is none and numbered(31) is none
+}
