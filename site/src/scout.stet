@@ -1,33 +1,23 @@
 // Looks for deals that are worth playing. Good ones are too rare to find while someone waits, so
-// the page doesn't import this file. The rows in season.stet came from running:
+// the page doesn't import this file. The rows in season.stet were picked from what this prints:
 //
-//     stet eval site/src/scout.stet 'find_season(6, 12, 12).map(as_row)'
+//     stet eval --for 10m site/src/scout.stet 'search(each(1..=60), 5000).map(as_row)'
 import random { Rng }
 import ./flight { Flight, biggest_card, highest_start, lake, last_space, sink }
 import ./game { Board, Game, deck, hand_size }
 import ./lawn { Lawn }
+import ./photographer
 import ./solver
 
-// The odds are those of picking a safe card blindly on every turn.
-table Level | worst_odds: F64 | best_odds: F64 {
-  gentle    | 0.06            | 0.3
-  tricky    | 0.015           | 0.06
-  fiendish  | 0.0             | 0.015
-}
+// What a deal's safe lines of play are like. The odds are those of picking a safe card blindly on
+// every turn, and the moves are the photographer's.
+data Survey { odds: F64, first_landing: Int, fewest_moves: Int, can_skim_cake: Bool }
 
-data Survey { odds: F64, first_landing: Int }
-
-// No two deals have the same hand, and short flights take turns with long ones.
-pub fn find_season(gentle: Size, tricky: Size, fiendish: Size) -> List<Game> {
-  levels = List.filled(gentle, Level.gentle)
-    + List.filled(tricky, Level.tricky)
-    + List.filled(fiendish, Level.fiendish)
-
-  var rng = random.new(1), found = List<Game>()
-  while levels.get(found.size) is some(level) {
+pub fn search(seed: Int, tries: Int) -> List<Game> {
+  var rng = random.new(seed), found = List<Game>()
+  for _ in 0..tries {
     proposal = propose(edit rng)
-    is_new = found.all(other => other.hand != proposal.hand)
-    if is_new and suits(proposal, level, 5 + found.size % 3) { found.push(proposal) }
+    if is_worth_playing(proposal) { found.push(proposal) }
   }
 
   found
@@ -35,8 +25,10 @@ pub fn find_season(gentle: Size, tricky: Size, fiendish: Size) -> List<Game> {
 
 pub fn as_row(deal: Game) -> Text {
   Lawn { marquee, couple, band, cake } = deal.board.lawn
+  Survey { odds, first_landing, fewest_moves, can_skim_cake } = survey(deal)
   cards = deal.hand.map(card => "{card}").join(", ")
   "{deal.board.balloon.height} | {marquee} | {couple} | {band} | {cake} | [{cards}]"
+    + " // odds {odds.to_fixed(3)} lands {first_landing} moves {fewest_moves} skims {can_skim_cake}"
 }
 
 fn propose(edit rng: Rng) -> Game {
@@ -47,32 +39,49 @@ fn propose(edit rng: Rng) -> Game {
   Game { board: Board(balloon, party), hand: rng.sample(deck, hand_size).sorted() }
 }
 
-// The pilot has to clear the marquee, come down on the cake's side of it, and do better than just
-// burning everything and coasting.
-fn suits(deal: Game, level: Level, nearest_landing: Int) -> Bool {
+// The pilot has to clear the marquee and do better than just burning everything and coasting. The
+// party has to be on the move too, since a flight that starves the photographer is dull to watch.
+fn is_worth_playing(deal: Game) -> Bool {
   Lawn { marquee, couple, band, cake } = deal.board.lawn
   if cake < marquee or max(couple, band) < marquee or not solver.can_land(deal) { return false }
 
-  Survey { odds, first_landing } = survey(deal)
-  max(nearest_landing, marquee + 1) <= first_landing <= hand_size + 1
-    and level.worst_odds < odds <= level.best_odds
+  found = survey(deal)
+  max(5, marquee + 1) <= found.first_landing <= hand_size + 1 and found.fewest_moves >= 2
 }
 
-// Follows every line of safe cards, against a photographer who only watches.
+// Follows every line of safe cards, against the page's own photographer.
 fn survey(position: Game) -> Survey {
   if position.board.ending() is not none {
-    return Survey { odds: 1.0, first_landing: position.board.balloon.space }
+    first_landing = position.board.balloon.space
+    return Survey { odds: 1.0, first_landing, fewest_moves: 0, can_skim_cake: false }
   }
 
-  if position.hand.is_empty() { return survey(position.after_reply(none)) }
+  if position.hand.is_empty() { return survey_reply(position) }
 
-  var total = Survey { odds: 0.0, first_landing: lake }
+  var total = Survey {
+    odds: 0.0,
+    first_landing: lake,
+    fewest_moves: hand_size,
+    can_skim_cake: false,
+  }
+
   for card in 1..=biggest_card {
     if not solver.is_safe(position, card) { continue }
-    rest = survey(position.after_burn(card).after_reply(none))
+    rest = survey_reply(position.after_burn(card))
     total.odds += rest.odds * F64(position.hand.count(it => it == card)) / F64(position.hand.size)
     total.first_landing = min(total.first_landing, rest.first_landing)
+    total.fewest_moves = min(total.fewest_moves, rest.fewest_moves)
+    if rest.can_skim_cake { total.can_skim_cake = true }
   }
 
   total
+}
+
+fn survey_reply(position: Game) -> Survey {
+  reply = photographer.choose(position.board)
+  next = position.after_reply(reply)
+  var found = survey(next)
+  if reply is not none { found.fewest_moves += 1 }
+  if next.board.lawn.near_miss(next.board.balloon) == :cake { found.can_skim_cake = true }
+  found
 }
