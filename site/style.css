@@ -40,3 +40,40 @@ body {
     radial-gradient(50% 14% at 45% 88%, #ffffff08, transparent),
     var(--board);
 }
+
+/* Every drawing is made with these. The mask lets the board show through, as chalk does. */
+.chalk {
+  fill: none;
+  stroke: currentColor;
+  stroke-width: 2.8;
+  stroke-linecap: round;
+  stroke-linejoin: round;
+}
+
+.chalk, h1 { mask-image: url(./grain.svg) }
+
+.chalk text {
+  fill: currentColor;
+  stroke: none;
+  font-size: var(--lettering, 21px);
+  text-anchor: middle;
+}
+
+.shaded { fill: color-mix(in srgb, currentColor 32%, var(--board)) }
+.solid { fill: color-mix(in srgb, currentColor 78%, var(--board)) }
+.blank { fill: var(--board) }
+.fine { stroke-width: 1.7 }
+.faint { opacity: 0.35 }
+
+.white { color: var(--white) }
+.pink { color: var(--pink) }
+.red { color: var(--red) }
+.orange { color: var(--orange) }
+.yellow { color: var(--yellow) }
+.green { color: var(--green) }
+.blue { color: var(--blue) }
+.lilac { color: var(--lilac) }
+
+@media (prefers-reduced-motion: reduce) {
+  * { animation: none !important; transition: none !important }
+}

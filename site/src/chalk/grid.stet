@@ -1,0 +1,16 @@
+// Where spaces and heights are in the picture.
+
+pub const width = 1200
+pub const depth = 600
+pub const ground = 520
+pub const space_width = 100
+pub const height_step = 39
+
+pub fn x(space: Int) -> Int { space * space_width }
+
+pub fn y(height: Int) -> Int { ground - height * height_step }
+
+// Puts a drawing on the grid. When the place changes, the drawing glides there.
+pub view At(space: Int, height: Int = 0, children: view(), ...g) {
+  <g style.transform="translate({x(space)}px, {y(height)}px)" ...>children()</g>
+}

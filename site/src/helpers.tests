@@ -1,0 +1,8 @@
+import test_tabs { BrowserTab, css }
+
+// Reads a drawing's space and height back from where it is in the picture.
+pub fn place_of(tab: BrowserTab, selector: Str) -> (Int, Int) {
+  style = tab.attribute(css(selector), "style") else panic("{selector} hasn't been placed")
+  numbers = style.replace("(", " ").replace("px", " ").words().list().filter_map(it => it.to_int())
+  (numbers[0] / 100, (520 - numbers[1]) / 39)
+}
