@@ -1,9 +1,21 @@
+// Anywhere but the Cake: land a sinking balloon in a card duel with a wedding photographer.
+import ./cards { Hand, Opponent }
+import ./play
 import ./scene { Scene }
-import ./season { Wedding }
+import ./words
 
 view Page() {
   <main class="dark">
-    <h1>"Anywhere but the Cake"</h1>
-    <Scene board={Wedding.ada.deal().board}/>
+    <header>
+      <h1>"Anywhere but the " <span class="pink">"Cake"</span></h1>
+    </header>
+    <Scene/>
+    <div class="ledge">
+      <p role="status">{words.status(play.board)}</p>
+    </div>
+    <div class="duel">
+      <Hand/>
+      <Opponent/>
+    </div>
   </main>
 }

@@ -111,3 +111,9 @@ pub fn Game.after_reply(self, reply: Move?) -> Game {
   moved = if reply is some(move) { @board.after_move(move) } else { none }
   Game { board: (moved else @board).after_drift(), hand: @hand }
 }
+
+// The move that made one lawn into the other, if they differ.
+pub fn move_between(before: Lawn, after: Lawn) -> Move? {
+  piece = try Piece.all.first_where(it => before.space_of(it) != after.space_of(it))
+  Move { piece, card: (after.space_of(piece) - before.space_of(piece)).abs() }
+}

@@ -1,4 +1,4 @@
-import test_tabs { BrowserTab, css }
+import test_tabs { BrowserTab, css, wait }
 
 // Reads a drawing's space and height back from where it is in the picture.
 pub fn place_of(tab: BrowserTab, selector: Str) -> (Int, Int) {
@@ -6,3 +6,15 @@ pub fn place_of(tab: BrowserTab, selector: Str) -> (Int, Int) {
   numbers = style.replace("(", " ").replace("px", " ").words().list().filter_map(it => it.to_int())
   (numbers[0] / 100, (520 - numbers[1]) / 39)
 }
+
+// Burns each card in turn, and lets its turn play out.
+pub fn fly(tab: BrowserTab, cards: [Int]) {
+  for card in cards {
+    tab.click("Burn {card}")
+    wait(2100ms)
+  }
+}
+
+pub fn status(tab: BrowserTab) -> Text { tab.texts(css(".ledge [role=status]")).join("") }
+
+pub fn held(tab: BrowserTab) -> Text { tab.texts(css(".held")).join(" ") }

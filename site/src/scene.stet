@@ -1,18 +1,50 @@
 // The side-on picture of the flight.
-import ./chalk/figures { Balloon, Figure, Marquee }
+import ./chalk/figures { Balloon, Figure, Flame, Marquee }
 import ./chalk/grid { At }
 import ./chalk/scenery { Rulers, Scenery }
-import ./game { Board }
 import ./lawn { Piece }
+import ./play
+import ./words
 
-pub view Scene(board: Board) {
-  <svg class="chalk scene" viewBox="0 0 {grid.width} {grid.depth}" role="img" aria-label="The lawn">
+pub view Scene() {
+  <svg
+    class="chalk scene"
+    viewBox="0 0 {grid.width} {grid.depth}"
+    role="img"
+    aria-label={words.describe(play.board)}
+  >
     <Scenery/>
     <Rulers/>
-    <At id="marquee" space={board.lawn.marquee}><Marquee/></At>
-    for piece in Piece.all {
-      <At id={piece.name} space={board.lawn.space_of(piece)}><Figure piece={piece}/></At>
-    }
-    <At id="balloon" space={board.balloon.space} height={board.balloon.height}><Balloon/></At>
+    <Party/>
+    <Flyer/>
   </svg>
+}
+
+view Party() {
+  for piece in Piece.all {
+    <At id={piece.name} class="glides" space={play.board.lawn.space_of(piece)}>
+      <g class.hurrying={play.phase == :replying and play.last_move?.piece == piece}>
+        <Figure piece={piece}/>
+      </g>
+    </At>
+  }
+  <At id="marquee" space={play.board.lawn.marquee}><Marquee/></At>
+}
+
+view Flyer() {
+  // The drawing sets off first, and the board catches up when it arrives.
+  live balloon = if play.phase == :drifting {
+    play.board.balloon.after_drift()
+  } else {
+    play.board.balloon
+  }
+
+  live is_close = play.phase != :drifting and play.board.lawn.near_miss(@balloon) is not none
+
+  <At id="balloon" class="glides" space={@balloon.space} height={@balloon.height}>
+    <g class={if @is_close { "trembling" } else { "swaying" }}>
+      <Balloon/>
+      if play.phase == :burning { <g class="burn"><Flame/></g> }
+    </g>
+  </At>
 }

@@ -6,35 +6,35 @@ import ./solver
 
 pub table Wedding | names: Str | height: Int | marquee: Space | couple: Space | band: Space
     | cake: Space | hand: [Card] {
-  ada    | "Ada & Tom"     | 8 | 5 | 9  | 2  | 7  | [2, 2, 3, 3, 5, 5, 6]
-  priya  | "Priya & Sam"   | 8 | 3 | 2  | 6  | 9  | [2, 2, 3, 4, 4, 5, 6]
-  mabel  | "Mabel & Otto"  | 9 | 5 | 2  | 9  | 6  | [2, 2, 3, 3, 4, 5, 6]
-  rosa   | "Rosa & Kofi"   | 8 | 3 | 2  | 5  | 9  | [2, 3, 3, 4, 4, 6, 6]
-  june   | "June & Arlo"   | 7 | 4 | 3  | 9  | 6  | [2, 2, 3, 4, 4, 6, 6]
-  nell   | "Nell & Hugo"   | 7 | 4 | 9  | 2  | 6  | [2, 2, 3, 4, 5, 5, 6]
-  mei    | "Mei & Felix"   | 8 | 3 | 2  | 10 | 8  | [1, 1, 4, 4, 5, 6, 6]
-  iris   | "Iris & Omar"   | 6 | 3 | 2  | 4  | 6  | [1, 1, 4, 4, 5, 5, 6]
-  bea    | "Bea & Louis"   | 7 | 3 | 2  | 10 | 4  | [1, 1, 4, 5, 5, 6, 6]
-  zara   | "Zara & Finn"   | 9 | 3 | 7  | 2  | 4  | [2, 2, 3, 3, 4, 5, 5]
-  dot    | "Dot & Stanley" | 7 | 3 | 2  | 6  | 10 | [2, 2, 3, 4, 4, 5, 5]
-  lena   | "Lena & Ravi"   | 7 | 4 | 10 | 9  | 8  | [2, 2, 3, 3, 5, 6, 6]
-  cleo   | "Cleo & Max"    | 8 | 3 | 2  | 10 | 9  | [1, 1, 3, 5, 5, 6, 6]
-  hana   | "Hana & Joe"    | 8 | 3 | 9  | 5  | 10 | [1, 3, 3, 4, 4, 5, 5]
-  pearl  | "Pearl & Idris" | 8 | 3 | 10 | 8  | 9  | [1, 1, 2, 5, 5, 6, 6]
-  greta  | "Greta & Ben"   | 8 | 4 | 10 | 5  | 9  | [1, 3, 3, 4, 4, 5, 6]
-  amara  | "Amara & Ned"   | 9 | 3 | 4  | 9  | 8  | [1, 2, 2, 3, 3, 4, 4]
-  tilly  | "Tilly & Jun"   | 7 | 3 | 8  | 10 | 4  | [1, 2, 2, 3, 3, 5, 5]
-  olive  | "Olive & Mateo" | 6 | 3 | 10 | 2  | 5  | [2, 2, 3, 3, 4, 6, 6]
-  wren   | "Wren & Isaac"  | 9 | 3 | 9  | 8  | 7  | [1, 2, 2, 3, 3, 5, 6]
-  sofia  | "Sofia & Alf"   | 5 | 4 | 10 | 3  | 6  | [2, 2, 4, 4, 5, 6, 6]
-  edie   | "Edie & Noor"   | 9 | 3 | 10 | 8  | 7  | [1, 1, 2, 2, 3, 3, 5]
-  fern   | "Fern & Basil"  | 5 | 4 | 10 | 3  | 7  | [2, 2, 3, 4, 5, 6, 6]
+  ada    | "Ada & Tom"     | 8 | 3 | 5  | 2  | 9  | [2, 2, 3, 4, 5, 6, 6]
+  priya  | "Priya & Sam"   | 9 | 5 | 9  | 2  | 6  | [2, 2, 3, 3, 4, 5, 6]
+  mabel  | "Mabel & Otto"  | 8 | 3 | 2  | 10 | 8  | [1, 1, 4, 4, 5, 6, 6]
+  rosa   | "Rosa & Kofi"   | 6 | 3 | 2  | 4  | 6  | [1, 1, 4, 4, 5, 5, 6]
+  june   | "June & Arlo"   | 7 | 3 | 2  | 10 | 4  | [1, 1, 4, 5, 5, 6, 6]
+  nell   | "Nell & Hugo"   | 7 | 3 | 2  | 8  | 9  | [2, 2, 4, 5, 5, 6, 6]
+  mei    | "Mei & Felix"   | 9 | 3 | 7  | 2  | 4  | [2, 2, 3, 3, 4, 5, 5]
+  iris   | "Iris & Omar"   | 7 | 3 | 2  | 6  | 10 | [2, 2, 3, 4, 4, 5, 5]
+  bea    | "Bea & Louis"   | 7 | 4 | 10 | 9  | 8  | [2, 2, 3, 3, 5, 6, 6]
+  zara   | "Zara & Finn"   | 8 | 3 | 9  | 2  | 6  | [2, 2, 4, 4, 5, 6, 6]
+  dot    | "Dot & Stanley" | 8 | 3 | 9  | 5  | 10 | [1, 3, 3, 4, 4, 5, 5]
+  lena   | "Lena & Ravi"   | 8 | 3 | 2  | 10 | 9  | [1, 1, 3, 5, 5, 6, 6]
+  cleo   | "Cleo & Max"    | 7 | 3 | 4  | 2  | 5  | [1, 1, 4, 4, 5, 5, 6]
+  hana   | "Hana & Joe"    | 7 | 3 | 4  | 8  | 10 | [2, 2, 4, 5, 5, 6, 6]
+  pearl  | "Pearl & Idris" | 8 | 4 | 10 | 5  | 9  | [1, 3, 3, 4, 4, 5, 6]
+  greta  | "Greta & Ben"   | 9 | 3 | 9  | 10 | 8  | [2, 2, 3, 3, 4, 6, 6]
+  amara  | "Amara & Ned"   | 9 | 3 | 7  | 10 | 8  | [2, 2, 3, 3, 5, 5, 6]
+  tilly  | "Tilly & Jun"   | 8 | 4 | 2  | 10 | 7  | [2, 2, 3, 5, 5, 6, 6]
+  olive  | "Olive & Mateo" | 9 | 3 | 9  | 8  | 7  | [1, 2, 2, 3, 3, 5, 6]
+  wren   | "Wren & Isaac"  | 5 | 4 | 3  | 10 | 6  | [2, 2, 4, 4, 5, 5, 6]
+  sofia  | "Sofia & Alf"   | 7 | 3 | 2  | 10 | 5  | [2, 3, 3, 4, 4, 5, 5]
+  edie   | "Edie & Noor"   | 9 | 3 | 10 | 6  | 9  | [2, 2, 3, 4, 5, 6, 6]
+  fern   | "Fern & Basil"  | 9 | 3 | 9  | 4  | 8  | [1, 2, 2, 3, 3, 4, 5]
   yuki   | "Yuki & Ross"   | 6 | 3 | 4  | 5  | 9  | [1, 3, 3, 4, 5, 5, 6]
-  maud   | "Maud & Emeka"  | 5 | 4 | 10 | 3  | 9  | [1, 2, 2, 4, 5, 5, 6]
-  ines   | "Ines & Percy"  | 6 | 4 | 2  | 5  | 9  | [1, 3, 3, 4, 5, 6, 6]
-  lottie | "Lottie & Dev"  | 6 | 3 | 2  | 7  | 10 | [2, 3, 3, 4, 5, 6, 6]
+  maud   | "Maud & Emeka"  | 7 | 5 | 10 | 2  | 6  | [2, 2, 3, 4, 4, 5, 6]
+  ines   | "Ines & Percy"  | 7 | 3 | 2  | 10 | 7  | [2, 3, 3, 5, 5, 6, 6]
+  lottie | "Lottie & Dev"  | 6 | 4 | 2  | 5  | 9  | [1, 3, 3, 4, 5, 6, 6]
   opal   | "Opal & Sven"   | 6 | 3 | 2  | 4  | 8  | [1, 1, 3, 3, 5, 6, 6]
-  nina   | "Nina & Gus"    | 7 | 4 | 10 | 2  | 7  | [1, 1, 2, 2, 3, 6, 6]
+  nina   | "Nina & Gus"    | 5 | 4 | 10 | 3  | 7  | [1, 1, 2, 2, 5, 6, 6]
   flora  | "Flora & Kit"   | 5 | 4 | 3  | 9  | 5  | [1, 3, 3, 4, 4, 6, 6]
 }
 

@@ -127,3 +127,26 @@ view Head(y: Int) {
   <circle class="blank fine" cy={y} r="7.5"/>
   <path class="fine" d="M-2.5 {y - 1} v-0.5 m5 0 v0.5 m-5 3.5 q2.5 2 5 0"/>
 }
+
+pub view Flame() {
+  <path
+    class="orange shaded"
+    d="M0 0 C-20 0 -19 -20 -10 -28 Q-9 -22 -5 -20 Q-6 -33 3 -40 C3 -28 16 -26 15 -12 Q14 0 0 0"
+  />
+  <path class="yellow solid fine" d="M0 -4 C-9 -5 -4 -13 1 -19 C3 -13 9 -5 0 -4"/>
+}
+
+pub view Photographer() {
+  <path class="yellow" d="M-30 -72 L-52 0 M-30 -72 L-27 0 M-30 -72 L-6 0"/>
+  <path class="shaded" d="M-28 -102 H-10 V-73 H-28 Z L-52 -96 V-80 L-28 -73 M-52 -93 h-9 v10 h9"/>
+  <path class="fine" d="M-36 -99 v23 M-44 -97 v19"/>
+  <path class="pink shaded" d="M14 -78 Q34 -86 46 -44 L24 -38 Z"/>
+  <path
+    class="pink"
+    d="M29 -39 L20 -20 L25 0 h-10 M41 -42 L50 0 h-10 M18 -70 L2 -62 L-12 -74 M30 -74 L46 -86 L42 -108"
+  />
+  <circle class="blank" cx="8" cy="-92" r="13"/>
+  <path d="M3 -96 v1 M-3 -87 q5 4 9 0 q3 0 3 -2"/>
+  <path class="pink solid" d="M-5 -102 C-4 -116 30 -112 24 -96 Z M10 -110 l2 -5"/>
+  <path class="yellow" d="M32 -108 h20 M34 -116 l-5 -7 M42 -118 v-10 M50 -116 l5 -7"/>
+}

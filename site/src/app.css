@@ -1,0 +1,41 @@
+/* The page is about as wide as the picture, whose size depends on the window's height. */
+main {
+  display: grid;
+  grid-template-columns: minmax(0, 1fr);
+  align-content: center;
+  max-width: max(200dvh - 32rem, 64rem);
+  min-height: 100dvh;
+  margin: auto;
+  padding: 0.5rem 1rem;
+  overflow-x: clip;
+}
+
+header, .ledge {
+  display: flex;
+  flex-wrap: wrap;
+  align-items: center;
+  justify-content: space-between;
+  gap: 0.25rem 1rem;
+}
+
+h1 { margin: 0; font-size: clamp(1.7rem, 4vw, 2.4rem); letter-spacing: 0; rotate: -1deg }
+
+.ledge {
+  min-height: 2.8rem;
+  margin-bottom: 0.6rem;
+  border-bottom: 2px solid #ffffff30;
+}
+
+.ledge p { margin: 0; color: var(--yellow) }
+
+.duel {
+  display: grid;
+  grid-template-columns: minmax(0, 9fr) minmax(0, 8fr);
+  gap: 1.5rem 1rem;
+  min-height: 9.6rem;
+}
+
+@media (width < 46rem) {
+  main { align-content: start }
+  .duel { grid-template-columns: minmax(0, 1fr) }
+}

@@ -1,0 +1,64 @@
+section {
+  display: grid;
+  gap: 0.9rem 0.5rem;
+  align-content: start;
+}
+
+p { margin: 0 }
+
+.cards {
+  display: flex;
+  gap: 0.9rem;
+}
+
+.burner, .held {
+  display: grid;
+  place-content: center;
+  justify-items: center;
+  gap: 0;
+  aspect-ratio: 5 / 7;
+  min-width: 0;
+  padding: 0;
+  border: 2px solid;
+  border-radius: var(--hand-drawn);
+  background: repeating-linear-gradient(125deg, #ffffff0d 0 3px, transparent 3px 8px), var(--board);
+}
+
+b { font-size: 2.2em; line-height: 1.1 }
+
+.burner {
+  flex: 0 1 4.6rem;
+  color: var(--orange);
+  opacity: 1;
+  transition: translate 0.15s, opacity 0.2s;
+}
+
+.burner svg { width: 1.5em }
+.burner:nth-child(odd) { rotate: -1.5deg }
+.burner:nth-child(even) { rotate: 1deg }
+.burner.pair { box-shadow: 6px 6px 0 -2px var(--board), 6px 6px 0 0 currentColor }
+.burner[aria-disabled="true"] { opacity: 0.6; cursor: default }
+.burner.gone { border-style: dashed; color: var(--dim); opacity: 0.22; background: none }
+
+.opponent { grid-template-columns: minmax(0, 1fr) 8rem; grid-template-rows: auto 1fr }
+.opponent > svg { grid-area: 1 / 2 / 3; width: 100% }
+.opponent .cards { justify-content: end; align-items: start; gap: 0.4rem }
+.patter { color: var(--pink); text-align: right }
+small { max-width: 21rem; color: var(--dim); font-size: 0.9em; text-align: right }
+
+.held {
+  flex: 0 1 3.6rem;
+  color: var(--pink);
+  font-size: 0.85em;
+}
+
+.held.new { animation: hand-over 0.5s ease-out }
+
+@keyframes hand-over {
+  from { translate: -30vw 0; rotate: -40deg; color: var(--orange); opacity: 0.3 }
+}
+
+@media (width < 46rem) {
+  .hand .cards { justify-content: center; gap: 0.7rem }
+  .opponent { grid-template-columns: minmax(0, 1fr) 5.5rem }
+}

@@ -1,0 +1,60 @@
+// The flight that's on the screen, and the pace at which its turns play out.
+import ./flight { Card }
+import ./game { Game }
+import ./photographer
+import ./season { Wedding }
+
+pub type Phase = resting | burning | replying | drifting
+
+pub var wedding = Wedding.ada
+pub var position = Wedding.ada.deal()
+pub var phase = Phase.resting
+
+// How things stood at the start of each turn so far.
+pub var earlier: List<Game> = []
+
+pub live board = @position.board
+pub live ending = @board.ending()
+pub live is_choosing = @phase == :resting and @ending is none
+
+pub live last_move = if @earlier.last() is some(before) {
+  game.move_between(before.board.lawn, @board.lawn)
+} else {
+  none
+}
+
+pub fn can_burn(card: Card) -> Bool { @is_choosing and @position.hand.has(card) }
+
+pub action burn(card: Card) {
+  skip if running
+
+  if not can_burn(card) { return }
+  @earlier.push(@position)
+  @position = @position.after_burn(card)
+  @phase = :burning
+  await sleep(550ms)
+  await finish_turn()
+
+  // Once the fuel is gone there's nothing to decide, so the remaining turns play themselves.
+  while @position.hand.is_empty() and @ending is none {
+    @earlier.push(@position)
+    await finish_turn()
+  }
+
+  @phase = :resting
+}
+
+fn finish_turn() {
+  reply = photographer.choose(@board)
+  next = @position.after_reply(reply)
+
+  @phase = :replying
+  if reply is some(move) {
+    @position.board = @board.after_move(move) else panic("the photographer's moves are allowed")
+    await sleep(750ms)
+  }
+
+  @phase = :drifting
+  await sleep(700ms)
+  @position = next
+}

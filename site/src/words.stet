@@ -1,0 +1,53 @@
+// What the page says about a flight.
+import ./game { Board, Move }
+import ./lawn { Ending }
+
+pub table headline(ending: Ending) -> Str {
+  :grass   => "Empty grass. You win!"
+  :couple  => "You hit the couple."
+  :band    => "You hit the band."
+  :cake    => "You hit the cake."
+  :marquee => "You hit the marquee."
+  :lake    => "You're in the lake."
+}
+
+pub fn status(board: Board) -> Text {
+  if board.ending() is some(ending) { return headline(ending) }
+  place = "Space {board.balloon.space}, height {board.balloon.height}."
+  match board.lawn.near_miss(board.balloon) {
+    some(:cake) => "{place} A finger's width above the icing!"
+    some(below) => "{place} Just over the {below.name}!"
+    none => place
+  }
+}
+
+// Everything in the picture that matters, for someone who can't see it.
+pub fn describe(board: Board) -> Text {
+  (party, balloon) = (board.lawn, board.balloon)
+  "{status(board)} The marquee is on {party.marquee}, the couple on {party.couple}, "
+    + "the band on {party.band} and the cake on {party.cake}. "
+    + "Heat on its way: {balloon.heat_next_turn} next turn, and {balloon.heat_in_two_turns} the turn after."
+}
+
+// What the photographer calls out.
+pub fn patter(board: Board, last_move: Move?) -> Text {
+  if board.ending() == :grass { return "You're not even in the shot!" }
+  if board.ending() == :lake { return "Too far! I've only got the duck." }
+  if board.ending() is not none { return "Hold it… Perfect!" }
+  if last_move is some(move) { return order(move) }
+  if board.spent.is_empty() { return "A balloon! Oh, I must have it in the picture." }
+  [
+    "Nobody move. Not yet…",
+    "Lovely. I'll hang on to that.",
+    "Keep smiling, everyone!",
+  ][board.spent.size % 3]
+}
+
+fn order(move: Move) -> Text {
+  spaces = move.card.with_noun("space", "spaces")
+  match move.piece {
+    :couple => "Happy couple! {spaces} this way, please."
+    :band => "Band! March {spaces}, and keep playing."
+    :cake => "Wheel the cake {spaces}. Gently!"
+  }
+}
