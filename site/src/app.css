@@ -8,6 +8,7 @@ main {
   margin: auto;
   padding: 0.5rem 1rem;
   overflow-x: clip;
+  background: none;
 }
 
 header, .ledge {

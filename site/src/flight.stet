@@ -43,6 +43,22 @@ pub fn Flight.landing(self) -> Place {
   if @is_down() { @space } else { @after_drift().landing() }
 }
 
+// Where the balloon will be on each turn, from the next one up to its landing.
+pub fn Flight.path(self) -> List<Flight> {
+  if @is_down() { [] } else { [@after_drift()] + @after_drift().path() }
+}
+
+pub data Lift { heat: Heat, key space: Int, height: Int }
+
+// The heat that's on its way, and where each lot of it will put the balloon.
+pub fn Flight.lifts(self) -> List<Lift> {
+  next = @after_drift()
+  [
+    Lift { heat: @heat_next_turn, space: @space + 1, height: next.height },
+    Lift { heat: @heat_in_two_turns, space: @space + 2, height: next.after_drift().height },
+  ].filter(lift => lift.heat > 0)
+}
+
 // A card does nothing on the next turn, and lifts by its number on the one after, whatever is
 // burned in between. After that its heat is gone.
 pub proof fn heat_arrives_on_time(start: Flight, card: Card, next_card: Card) {

@@ -7,6 +7,8 @@
 /* play.stet waits this long for a drift. */
 .glides { transition: transform 0.7s ease-in-out }
 
+.smudge { opacity: 0.17; filter: blur(2.5px) saturate(0.5); transform: skewX(-7deg) }
+
 .hurrying { animation: hurry 0.12s infinite alternate }
 .trembling { animation: tremble 0.09s infinite alternate; transform-origin: 0 -120px }
 .swaying { animation: sway 2.2s ease-in-out infinite alternate; transform-origin: 0 -120px }

@@ -2,6 +2,8 @@
 import ./chalk/figures { Balloon, Figure, Flame, Marquee }
 import ./chalk/grid { At }
 import ./chalk/scenery { Rulers, Scenery }
+import ./forecast { Forecast }
+import ./game
 import ./lawn { Piece }
 import ./play
 import ./words
@@ -15,9 +17,27 @@ pub view Scene() {
   >
     <Scenery/>
     <Rulers/>
+    <Smudges/>
     <Party/>
+    if play.ending is none { <Forecast board={play.board}/> }
     <Flyer/>
   </svg>
+}
+
+// Nothing is ever quite rubbed out, so the whole flight can be read from the board.
+view Smudges() {
+  for turn, before in play.earlier key turn {
+    (balloon, party) = (before.board.balloon, before.board.lawn)
+    after = play.earlier.get(turn + 1)?.board.lawn else play.board.lawn
+    <At id="old-balloon-{turn}" space={balloon.space} height={balloon.height}>
+      <g class="smudge"><Balloon/></g>
+    </At>
+    if game.move_between(party, after) is some(move) {
+      <At id="old-piece-{turn}" space={party.space_of(move.piece)}>
+        <g class="smudge"><Figure piece={move.piece}/></g>
+      </At>
+    }
+  }
 }
 
 view Party() {

@@ -26,7 +26,8 @@ pub fn describe(board: Board) -> Text {
   (party, balloon) = (board.lawn, board.balloon)
   "{status(board)} The marquee is on {party.marquee}, the couple on {party.couple}, "
     + "the band on {party.band} and the cake on {party.cake}. "
-    + "Heat on its way: {balloon.heat_next_turn} next turn, and {balloon.heat_in_two_turns} the turn after."
+    + "Heat on its way: {balloon.heat_next_turn} next turn, and {balloon.heat_in_two_turns} the turn after. "
+    + "With no more, you would land on {balloon.landing()}."
 }
 
 // What the photographer calls out.

@@ -1,0 +1,9 @@
+.step { font-size: var(--lettering, 21px) }
+g text.amount { font-size: calc(var(--lettering, 21px) + 14px) }
+g text.caption { font-size: 18px }
+.late { opacity: 0.55 }
+
+/* These would be too small to read. */
+@media (width < 46rem), (height < 34rem) {
+  .caption { display: none }
+}

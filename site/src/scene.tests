@@ -1,0 +1,21 @@
+import test_tabs { css, open_tab }
+import ./helpers { fly, place_of }
+
+with test_tabs
+
+test "old positions are left as smudges" {
+  tab = open_tab("/")
+  fly(tab, [4, 3])
+  expect tab.count(css(".smudge")) == 3
+  expect ["#old-balloon-0", "#old-balloon-1", "#old-piece-1"].map(it => place_of(tab, it))
+    == [(1, 8), (2, 4), (9, 0)]
+}
+
+test "the picture is described for someone who can't see it" {
+  tab = open_tab("/")
+  fly(tab, [4, 3])
+  expect tab.attribute(css(".scene"), "aria-label")
+    == "Space 3, height 4. Just over the marquee! "
+      + "The marquee is on 3, the couple on 5, the band on 2 and the cake on 6. "
+      + "Heat on its way: 3 next turn, and 0 the turn after. With no more, you would land on 5."
+}
