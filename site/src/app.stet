@@ -11,7 +11,13 @@ view Page() {
     </header>
     <Scene/>
     <div class="ledge">
-      <p role="status">{words.status(play.board)}</p>
+      <p role="status">
+        if play.previewed is some(card) {
+          {words.preview(play.outlook, card)}
+        } else {
+          {words.status(play.board)}
+        }
+      </p>
     </div>
     <div class="duel">
       <Hand/>

@@ -30,7 +30,7 @@ b { font-size: 2.2em; line-height: 1.1 }
   flex: 0 1 4.6rem;
   color: var(--orange);
   opacity: 1;
-  transition: translate 0.15s, opacity 0.2s;
+  transition: scale 0.15s, opacity 0.2s;
 }
 
 .burner svg { width: 1.5em }
@@ -38,6 +38,8 @@ b { font-size: 2.2em; line-height: 1.1 }
 .burner:nth-child(even) { rotate: 1deg }
 .burner.pair { box-shadow: 6px 6px 0 -2px var(--board), 6px 6px 0 0 currentColor }
 .burner[aria-disabled="true"] { opacity: 0.6; cursor: default }
+.burner.raised { color: var(--yellow); scale: 1.08 }
+.again { position: absolute; top: 104%; font-size: 0.8em; white-space: nowrap; justify-self: center }
 .burner.gone { border-style: dashed; color: var(--dim); opacity: 0.22; background: none }
 
 .opponent { grid-template-columns: minmax(0, 1fr) 8rem; grid-template-rows: auto 1fr }

@@ -22,17 +22,29 @@ pub view Hand() {
 view Pile(card: Card) {
   live left = play.position.hand.count(it => it == card)
 
+  // A finger can't hover, so its first tap previews the card and its second burns it.
+  var is_first_tap = false
+
   <button
     class="plain burner"
     class.pair={@left == 2}
+    class.raised={play.previewed == card}
     class.gone={@left == 0}
     aria-label="Burn {card}"
     aria-description="{@left} left"
     aria-disabled={not play.can_burn(card)}
-    on.click={play.burn(card)}
+    on.pointermove={if not event.touch { play.consider(card) }}
+    on.pointerleave={if not event.touch { play.put_back(card) }}
+    on.focus={play.consider(card)}
+    on.blur={play.put_back(card)}
+    on.pointerdown={@is_first_tap = event.touch and play.previewed != card}
+    on.click={
+      if @is_first_tap and event.click_count > 0 { play.consider(card) } else { play.burn(card) }
+    }
   >
     <b>"{card}"</b>
     <svg class="chalk" viewBox="-20 -42 40 46" aria-hidden="true"><Flame/></svg>
+    if @is_first_tap and play.previewed == card { <span class="again">"tap again"</span> }
   </button>
 }
 

@@ -1,4 +1,4 @@
-.step { font-size: var(--lettering, 21px) }
+.step, .threat { font-size: var(--lettering, 21px) }
 g text.amount { font-size: calc(var(--lettering, 21px) + 14px) }
 g text.caption { font-size: 18px }
 .late { opacity: 0.55 }

@@ -51,3 +51,29 @@ view Heat(lift: Lift, turns: Int, is_late: Bool) {
     </text>
   </At>
 }
+
+// An arrow for each move that the photographer could make, marked with the card that it takes.
+pub view Threats(board: Board) {
+  for move in board.moves() key (move.piece, move.card) {
+    moved = board.after_move(move) else continue
+    from = grid.x(board.lawn.space_of(move.piece))
+    to = grid.x(moved.lawn.space_of(move.piece))
+    <Arrow from={from} to={to} label={move.card}/>
+  }
+}
+
+view Arrow(from: Int, to: Int, label: Int) {
+  live top = grid.ground + 10
+  live dip = 20 + 6 * label
+  live back = if to > from { -1 } else { 1 }
+  live tip = to + 16 * @back
+
+  <g class="threat pink">
+    <path d="M{from} {@top} C{from} {@top + @dip} {@tip + 30 * @back} {@top + @dip} {@tip} {@top}"/>
+    <path d="M{@tip + 14 * @back} {@top + 2} L{@tip} {@top} l{2 * @back} 14"/>
+    <g transform="translate({(from + @tip) / 2} {@top + @dip * 3 / 4})">
+      <circle class="blank fine" r="0.62em"/>
+      <text y="0.35em">"{label}"</text>
+    </g>
+  </g>
+}

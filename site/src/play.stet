@@ -13,6 +13,9 @@ pub var phase = Phase.resting
 // How things stood at the start of each turn so far.
 pub var earlier: List<Game> = []
 
+// The card that the pilot is thinking of burning.
+var considered: Card? = none
+
 pub live board = @position.board
 pub live ending = @board.ending()
 pub live is_choosing = @phase == :resting and @ending is none
@@ -23,12 +26,24 @@ pub live last_move = if @earlier.last() is some(before) {
   none
 }
 
+pub live previewed = if @considered is some(card) and can_burn(card) { card } else { none }
+
+// The board as it would be with the previewed card burned.
+pub live outlook = if @previewed is some(card) { @position.after_burn(card).board } else { @board }
+
+pub fn consider(card: Card) { @considered = card }
+
+pub fn put_back(card: Card) {
+  if @considered == card { @considered = none }
+}
+
 pub fn can_burn(card: Card) -> Bool { @is_choosing and @position.hand.has(card) }
 
 pub action burn(card: Card) {
   skip if running
 
   if not can_burn(card) { return }
+  @considered = none
   @earlier.push(@position)
   @position = @position.after_burn(card)
   @phase = :burning

@@ -2,7 +2,7 @@
 import ./chalk/figures { Balloon, Figure, Flame, Marquee }
 import ./chalk/grid { At }
 import ./chalk/scenery { Rulers, Scenery }
-import ./forecast { Forecast }
+import ./forecast { Forecast, Threats }
 import ./game
 import ./lawn { Piece }
 import ./play
@@ -19,7 +19,8 @@ pub view Scene() {
     <Rulers/>
     <Smudges/>
     <Party/>
-    if play.ending is none { <Forecast board={play.board}/> }
+    if play.ending is none { <Forecast board={play.outlook}/> }
+    if play.previewed is not none { <Threats board={play.outlook}/> }
     <Flyer/>
   </svg>
 }

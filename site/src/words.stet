@@ -1,4 +1,5 @@
 // What the page says about a flight.
+import ./flight { Card }
 import ./game { Board, Move }
 import ./lawn { Ending }
 
@@ -19,6 +20,21 @@ pub fn status(board: Board) -> Text {
     some(below) => "{place} Just over the {below.name}!"
     none => place
   }
+}
+
+// What would come of a card, given the board with that card burned.
+pub fn preview(board: Board, card: Card) -> Text {
+  effect = match board.balloon.path().get(1) {
+    some(then) => "height {then.height} at space {then.space}"
+    none => "too late to lift you"
+  }
+
+  replies = match board.moves().size {
+    0 => "no move this turn"
+    count => count.with_noun("possible move", "possible moves")
+  }
+
+  "Burn {card}: {effect}. The photographer gets {replies}."
 }
 
 // Everything in the picture that matters, for someone who can't see it.

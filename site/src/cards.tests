@@ -1,0 +1,47 @@
+import test_tabs { css, open_blank_tab, open_tab, wait }
+import ./helpers { fly, held, place_of, status }
+
+with test_tabs
+
+test "pointing at a card shows what it would do, without burning it" {
+  tab = open_tab("/")
+  fly(tab, [5])
+  tab.hover("Burn 2")
+  expect status(tab) == "Burn 2: height 3 at space 4. The photographer gets 2 possible moves."
+  expect tab.texts(css(".threat")) == ["2", "2"] and held(tab) == "5"
+
+  tab.hover("Burn 3")
+  expect tab.texts(css(".step")) == ["5", "4"] and place_of(tab, "#landing") == (5, 0)
+
+  // The one arrow runs from the cake on 9 to the near edge of 6.
+  expect tab.attribute(css(".threat > path:first-child"), "d")
+    == "M900 530 C900 568 646 568 616 530"
+
+  tab.hover(css("h1"))
+  expect status(tab) == "Space 2, height 4." and tab.count(css(".threat")) == 0
+}
+
+test "a spent card has no preview" {
+  tab = open_tab("/")
+  fly(tab, [5])
+  tab.hover("Burn 4")
+  tab.hover("Burn 5")
+  expect status(tab) == "Space 2, height 4."
+}
+
+test "a finger's first tap previews a card, and its second burns it" {
+  tab = open_blank_tab()
+  tab.add_touch_screen()
+  tab.visit("/")
+  tab.tap("Burn 5")
+  tab.tap("Burn 6")
+  expect held(tab) == "" and tab.is_visible("tap again")
+  expect status(tab) == "Burn 6: height 6 at space 3. The photographer gets no move this turn."
+  tab.tap("Burn 6")
+  wait(3s)
+  expect held(tab) == "6"
+
+  // The other 6 needs two taps of its own.
+  tab.tap("Burn 6")
+  expect held(tab) == "6"
+}
