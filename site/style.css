@@ -41,6 +41,19 @@ body {
     var(--board);
 }
 
+.chalked {
+  padding: 0.3em 0.9em;
+  border: 2px solid;
+  border-radius: var(--hand-drawn);
+  background: none;
+  color: var(--white);
+  font-size: 1em;
+}
+
+.chalked.main { color: var(--yellow); background: #f9e48c1c }
+.chalked.quiet { padding-inline: 0.45em; border-color: transparent; box-shadow: none }
+.chalked:hover:enabled { background: #ffffff22 }
+
 /* Every drawing is made with these. The mask lets the board show through, as chalk does. */
 .chalk {
   fill: none;

@@ -2,6 +2,7 @@
 import ./cards { Hand, Opponent }
 import ./play
 import ./scene { Scene }
+import ./verdict { Verdict }
 import ./words
 
 view Page() {
@@ -20,7 +21,7 @@ view Page() {
       </p>
     </div>
     <div class="duel">
-      <Hand/>
+      if play.ending is some(ending) { <Verdict ending={ending}/> } else { <Hand/> }
       <Opponent/>
     </div>
   </main>

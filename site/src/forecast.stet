@@ -40,13 +40,9 @@ view Heat(lift: Lift, turns: Int, is_late: Bool) {
     space={lift.space}
     height={max(lift.height, lawn.marquee_height)}
   >
-    <path
-      class="fine"
-      d="M-13 -30 q-6 -7 0 -13 t0 -13 M0 -32 q-6 -7 0 -13 t0 -13 M13 -30 q-6 -7 0 -13 t0 -13"
-    />
-    <text class="amount" y="-68">"+{lift.heat}"</text>
-    <g transform="translate(0 -108)"><Flame/></g>
-    <text class="caption" y="-158">
+    <text class="amount" y="-34">"+{lift.heat}"</text>
+    <g transform="translate(0 -72)"><Flame/></g>
+    <text class="caption" y="-118">
       if is_late { "too late" } else if turns == 1 { "next turn" } else { "in 2 turns" }
     </text>
   </At>

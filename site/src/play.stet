@@ -31,6 +31,15 @@ pub live previewed = if @considered is some(card) and can_burn(card) { card } el
 // The board as it would be with the previewed card burned.
 pub live outlook = if @previewed is some(card) { @position.after_burn(card).board } else { @board }
 
+pub fn start(next: Wedding) {
+  burn.stop()
+  @wedding = next
+  @position = next.deal()
+  @earlier = []
+  @phase = :resting
+  @considered = none
+}
+
 pub fn consider(card: Card) { @considered = card }
 
 pub fn put_back(card: Card) {

@@ -1,6 +1,8 @@
 .scene {
   display: block;
   width: 100%;
+  overflow: visible;
+  mask-clip: no-clip;
   max-height: max(100dvh - 17rem, 15rem);
 }
 
@@ -22,3 +24,29 @@
 @media (width < 46rem), (height < 34rem) {
   .scene { --lettering: 36px; stroke-width: 4 }
 }
+
+.stage { position: relative }
+
+/* The photo goes on the side of the sky that the balloon isn't on. */
+.snapshot {
+  position: absolute;
+  top: 4%;
+  right: 12%;
+  width: 22%;
+  rotate: 4deg;
+  animation: develop 0.6s 0.7s ease-out backwards;
+}
+
+.snapshot.left { right: 70%; rotate: -4deg }
+
+.flash {
+  position: fixed;
+  inset: 0;
+  background: white;
+  opacity: 0;
+  pointer-events: none;
+  animation: flash 0.5s ease-out;
+}
+
+@keyframes develop { from { opacity: 0; scale: 1.4; rotate: 18deg } }
+@keyframes flash { from { opacity: 0.45 } }

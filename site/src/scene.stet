@@ -1,14 +1,26 @@
 // The side-on picture of the flight.
+import ./chalk/endings { Aftermath }
 import ./chalk/figures { Balloon, Figure, Flame, Marquee }
 import ./chalk/grid { At }
 import ./chalk/scenery { Rulers, Scenery }
 import ./forecast { Forecast, Threats }
 import ./game
 import ./lawn { Piece }
+import ./photo { Photo }
 import ./play
 import ./words
 
 pub view Scene() {
+  <div class="stage">
+    <Picture/>
+    if play.ending is some(ending) {
+      <div class="flash"></div>
+      <div class="snapshot" class.left={play.board.balloon.space > 5}><Photo ending={ending}/></div>
+    }
+  </div>
+}
+
+view Picture() {
   <svg
     class="chalk scene"
     viewBox="0 0 {grid.width} {grid.depth}"
@@ -21,7 +33,11 @@ pub view Scene() {
     <Party/>
     if play.ending is none { <Forecast board={play.outlook}/> }
     if play.previewed is not none { <Threats board={play.outlook}/> }
-    <Flyer/>
+    if play.ending is some(ending) {
+      <At id="aftermath" space={play.board.balloon.space}><Aftermath ending={ending}/></At>
+    } else {
+      <Flyer/>
+    }
   </svg>
 }
 
@@ -41,15 +57,22 @@ view Smudges() {
   }
 }
 
+// Whatever the balloon has hit is left out, since it's part of the aftermath.
 view Party() {
-  for piece in Piece.all {
+  for piece in Piece.all if not is_hit(play.board.lawn.space_of(piece)) {
     <At id={piece.name} class="glides" space={play.board.lawn.space_of(piece)}>
       <g class.hurrying={play.phase == :replying and play.last_move?.piece == piece}>
         <Figure piece={piece}/>
       </g>
     </At>
   }
-  <At id="marquee" space={play.board.lawn.marquee}><Marquee/></At>
+  if play.ending != :marquee {
+    <At id="marquee" space={play.board.lawn.marquee}><Marquee/></At>
+  }
+}
+
+fn is_hit(space: Int) -> Bool {
+  play.ending is not none and play.board.balloon.space == space
 }
 
 view Flyer() {

@@ -49,7 +49,7 @@ pub fn describe(board: Board) -> Text {
 // What the photographer calls out.
 pub fn patter(board: Board, last_move: Move?) -> Text {
   if board.ending() == :grass { return "You're not even in the shot!" }
-  if board.ending() == :lake { return "Too far! I've only got the duck." }
+  if board.ending() == :lake { return "Lovely! Could you do that again?" }
   if board.ending() is not none { return "Hold it… Perfect!" }
   if last_move is some(move) { return order(move) }
   if board.spent.is_empty() { return "A balloon! Oh, I must have it in the picture." }
@@ -67,4 +67,22 @@ fn order(move: Move) -> Text {
     :band => "Band! March {spaces}, and keep playing."
     :cake => "Wheel the cake {spaces}. Gently!"
   }
+}
+
+pub table story(ending: Ending) -> Str {
+  :grass   => "Not a crumb out of place. Someone brings you a slice."
+  :couple  => "The bride is in the basket, and the groom is under it."
+  :band    => "The first dance ends on a note that nobody rehearsed."
+  :cake    => "Three tiers, four days' work, and one wicker basket."
+  :marquee => "Eighty guests are now wearing the same tent."
+  :lake    => "You missed the wedding, and the lawn with it."
+}
+
+pub table caption(ending: Ending) -> Str {
+  :grass   => "Just a wedding"
+  :couple  => "Any objections?"
+  :band    => "The wind section"
+  :cake    => "Cutting the cake"
+  :marquee => "Under canvas"
+  :lake    => "Something blue"
 }

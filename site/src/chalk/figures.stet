@@ -15,7 +15,7 @@ pub view Balloon() {
   <Basket/>
 }
 
-pub view Envelope() {
+view Envelope() {
   <path
     class="red solid"
     d="M-13 -64 C-24 -82 -50 -92 -50 -120 C-49 -170 49 -171 50 -120 C50 -92 24 -82 13 -64 Z"
@@ -25,7 +25,7 @@ pub view Envelope() {
   <path class="red fine" d="M-55 -112 C-60 -150 -30 -166 -8 -164"/>
 }
 
-pub view Basket() {
+view Basket() {
   <path class="blue" stroke-width="4" d="M4 -28 H-6 q-10 -8 -16 -3 t-13 -4"/>
   <circle class="blank fine" cy="-37" r="7.5"/>
   <path class="orange solid fine" d="M-8 -37 C-10 -49 8 -49 8 -41 L-3 -40 Z"/>

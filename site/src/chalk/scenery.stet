@@ -29,7 +29,7 @@ view Sky() {
       <path transform="rotate({angle})" d="M0 -40 l1 -{8 + angle % 60 / 4}"/>
     }
   </g>
-  <Cloud transform="translate(470 70)"/>
+  <Cloud transform="translate(330 48)"/>
   <Cloud transform="translate(860 115) scale(1.3)"/>
   <Cloud transform="translate(1060 250) scale(-0.7 0.7)"/>
   <path class="fine faint" d="M660 60 q9 -9 15 2 q7 -11 16 -4 M702 84 q7 -7 11 2 q6 -9 13 -3"/>

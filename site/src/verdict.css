@@ -1,0 +1,2 @@
+.verdict { display: grid; gap: 0.6rem; align-content: start }
+p { margin: 0 }

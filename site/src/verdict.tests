@@ -1,0 +1,23 @@
+import test_tabs { css, open_tab }
+import ./helpers { fly, held, place_of, status }
+
+with test_tabs
+
+test "a crash wrecks just what was hit, and is photographed" {
+  tab = open_tab("/")
+  fly(tab, [5, 3, 2, 2, 4])
+  expect status(tab) == "You hit the cake." and place_of(tab, "#aftermath") == (6, 0)
+  expect tab.texts(css("#aftermath")) == ["SPLAT!"] and tab.is_visible("Cutting the cake")
+  expect tab.count(css("#cake, #balloon")) == 0 and tab.count(css("#couple, #band, #marquee")) == 3
+}
+
+test "flying again starts the same deal afresh" {
+  tab = open_tab("/")
+  fly(tab, [2, 4])
+  expect status(tab) == "You hit the marquee." and tab.count(css("#marquee")) == 0
+  tab.click("Fly it again")
+  expect status(tab) == "Space 1, height 8." and held(tab) == ""
+  expect tab.count(css(".smudge, .gone, figure")) == 0 and place_of(tab, "#band") == (2, 0)
+  fly(tab, [4, 2, 2, 3])
+  expect status(tab) == "You hit the couple."
+}
