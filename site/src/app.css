@@ -27,7 +27,8 @@ h1 { margin: 0; font-size: clamp(1.7rem, 4vw, 2.4rem); letter-spacing: 0; rotate
   border-bottom: 2px solid #ffffff30;
 }
 
-.ledge p { margin: 0; color: var(--yellow) }
+.row { --gap: 0.2rem }
+.ledge p { flex: 1 1 18rem; margin: 0; color: var(--yellow) }
 
 .duel {
   display: grid;

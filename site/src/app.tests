@@ -48,3 +48,43 @@ test "with no fuel left, the balloon coasts down by itself" {
   wait(5s)
   expect status(tab) == "Empty grass. You win!"
 }
+
+test "undo takes back the card, the drift and the photographer's move" {
+  tab = open_tab("/")
+  expect tab.is_disabled("Undo")
+  fly(tab, [4, 3])
+  tab.click("Undo")
+  expect status(tab) == "Space 2, height 4." and held(tab) == "4"
+  expect place_of(tab, "#cake") == (9, 0) and tab.texts(css(".burner.gone")) == ["4"]
+}
+
+test "a turn that's interrupted at any stage leaves nothing behind" {
+  tab = open_tab("/")
+  tab.click("Burn 2")
+  wait(each(100ms, 800ms, 1600ms))
+  tab.click(each("Undo", "Restart"))
+  wait(5s)
+  expect status(tab) == "Space 1, height 8." and held(tab) == ""
+  fly(tab, [4])
+  expect status(tab) == "Space 2, height 4."
+}
+
+test "undo goes back past any coasting, to the last card" {
+  tab = open_tab("/")
+  fly(tab, [4, 2, 5, 2, 6, 6, 3])
+  wait(5s)
+  tab.click("Undo")
+  expect status(tab) == "Space 7, height 3." and tab.texts(css(".burner:not(.gone)")) == ["3"]
+}
+
+test "a hint points to a safe card for one turn, and admits it when there's none" {
+  tab = open_tab("/")
+  tab.click("Hint")
+  expect status(tab) == "Burn the 4, and you can still land whatever the photographer does."
+  expect tab.texts(css(".hinted")) == ["4"]
+  fly(tab, [3])
+  expect status(tab) == "Space 2, height 4."
+  tab.click("Hint")
+  expect status(tab) == "No card is sure to work from here. Undo, or hope for a slip."
+  expect tab.count(css(".hinted")) == 0
+}

@@ -38,6 +38,7 @@ b { font-size: 2.2em; line-height: 1.1 }
 .burner:nth-child(even) { rotate: 1deg }
 .burner.pair { box-shadow: 6px 6px 0 -2px var(--board), 6px 6px 0 0 currentColor }
 .burner[aria-disabled="true"] { opacity: 0.6; cursor: default }
+.burner.hinted { color: var(--green); border-width: 4px }
 .burner.raised { color: var(--yellow); scale: 1.08 }
 .again { position: absolute; top: 104%; font-size: 0.8em; white-space: nowrap; justify-self: center }
 .burner.gone { border-style: dashed; color: var(--dim); opacity: 0.22; background: none }

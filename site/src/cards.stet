@@ -29,6 +29,7 @@ view Pile(card: Card) {
     class="plain burner"
     class.pair={@left == 2}
     class.raised={play.previewed == card}
+    class.hinted={play.hint == card}
     class.gone={@left == 0}
     aria-label="Burn {card}"
     aria-description="{@left} left"

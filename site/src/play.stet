@@ -3,6 +3,7 @@ import ./flight { Card }
 import ./game { Game }
 import ./photographer
 import ./season { Wedding }
+import ./solver
 
 pub type Phase = resting | burning | replying | drifting
 
@@ -15,6 +16,8 @@ pub var earlier: List<Game> = []
 
 // The card that the pilot is thinking of burning.
 var considered: Card? = none
+
+pub var wants_hint = false
 
 pub live board = @position.board
 pub live ending = @board.ending()
@@ -31,12 +34,35 @@ pub live previewed = if @considered is some(card) and can_burn(card) { card } el
 // The board as it would be with the previewed card burned.
 pub live outlook = if @previewed is some(card) { @position.after_burn(card).board } else { @board }
 
+pub live hint = if @wants_hint and @is_choosing { solver.safe_card(@position) } else { none }
+
 pub fn start(next: Wedding) {
-  burn.stop()
+  interrupt()
   @wedding = next
   @position = next.deal()
   @earlier = []
+}
+
+// Turns are counted from 0.
+pub fn go_back_to(turn: Int) {
+  before = @earlier.get(turn) else return
+  interrupt()
+  @position = before
+  @earlier.truncate(turn)
+}
+
+// Takes back the last card, along with any coasting that followed it.
+pub fn undo() { go_back_to(@board.spent.size - 1) }
+
+fn interrupt() {
+  burn.stop()
   @phase = :resting
+  @considered = none
+  @wants_hint = false
+}
+
+pub fn ask_for_hint() {
+  @wants_hint = @is_choosing
   @considered = none
 }
 
@@ -53,6 +79,7 @@ pub action burn(card: Card) {
 
   if not can_burn(card) { return }
   @considered = none
+  @wants_hint = false
   @earlier.push(@position)
   @position = @position.after_burn(card)
   @phase = :burning

@@ -31,7 +31,7 @@
 .snapshot {
   position: absolute;
   top: 4%;
-  right: 12%;
+  right: 6%;
   width: 22%;
   rotate: 4deg;
   animation: develop 0.6s 0.7s ease-out backwards;

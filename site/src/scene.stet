@@ -15,7 +15,7 @@ pub view Scene() {
     <Picture/>
     if play.ending is some(ending) {
       <div class="flash"></div>
-      <div class="snapshot" class.left={play.board.balloon.space > 5}><Photo ending={ending}/></div>
+      <div class="snapshot" class.left={play.board.balloon.space > 7}><Photo ending={ending}/></div>
     }
   </div>
 }

@@ -74,3 +74,15 @@ pub fn safe_card(position: Game) -> Card? {
 
   none
 }
+
+// The last of a flight's turns on which the landing was still certain.
+pub fn last_sure_turn(turns: [Game]) -> Int? {
+  claim if result is some(turn) { 0 <= turn < turns.size and is_winnable(turns[turn]) }
+  claim every later in 0..turns.size { later <= (result else -1) or not is_winnable(turns[later]) }
+
+  for turn in reverse 0..turns.size {
+    if can_land(turns[turn]) { return turn }
+  }
+
+  none
+}

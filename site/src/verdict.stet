@@ -1,15 +1,34 @@
 // What takes the place of the hand once a flight is over.
 import ./lawn { Ending }
 import ./play
+import ./solver
 import ./words
 
 pub view Verdict(ending: Ending) {
   <section class="verdict" aria-label="How it ended">
-    <p>{words.story(ending)}</p>
-    <div class="row">
-      <button class="chalked main" autofocus on.click={play.start(play.wedding)}>
-        "Fly it again"
-      </button>
-    </div>
+    <h2 class={if ending == :grass { "green" } else { "white" }}>
+      {words.story(ending)}
+    </h2>
+    if ending == :grass { <Victory/> } else { <Inquest/> }
   </section>
+}
+
+view Victory() {
+  <div class="row">
+    <button class="chalked" on.click={play.go_back_to(0)}>"Fly it again"</button>
+  </div>
+}
+
+// Every deal can be won, so every crash has a turn on which that was thrown away.
+view Inquest() {
+  turn = solver.last_sure_turn(play.earlier) else return
+  card = play.board.spent.get(turn) else return
+
+  <p>"You had a sure landing until you burned the {card} on turn {turn + 1}."</p>
+  <div class="row">
+    <button class="chalked main" autofocus on.click={play.go_back_to(turn)}>
+      "Rub out to turn {turn + 1}"
+    </button>
+    <button class="chalked" on.click={play.go_back_to(0)}>"Fly it again"</button>
+  </div>
 }

@@ -21,3 +21,13 @@ test "flying again starts the same deal afresh" {
   fly(tab, [4, 2, 2, 3])
   expect status(tab) == "You hit the couple."
 }
+
+test "a crash names the card that threw the landing away, and the flight can be won from there" {
+  tab = open_tab("/")
+  fly(tab, [5, 3, 2, 2, 4])
+  expect tab.is_visible("You had a sure landing until you burned the 2 on turn 4.")
+  tab.click("Rub out to turn 4")
+  expect status(tab) == "Space 4, height 4." and held(tab) == "5 2"
+  fly(tab, [4, 2, 6])
+  expect status(tab) == "Empty grass. You win!"
+}

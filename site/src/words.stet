@@ -37,6 +37,11 @@ pub fn preview(board: Board, card: Card) -> Text {
   "Burn {card}: {effect}. The photographer gets {replies}."
 }
 
+pub fn advice(safe_card: Card?) -> Text {
+  card = safe_card else return "No card is sure to work from here. Undo, or hope for a slip."
+  "Burn the {card}, and you can still land whatever the photographer does."
+}
+
 // Everything in the picture that matters, for someone who can't see it.
 pub fn describe(board: Board) -> Text {
   (party, balloon) = (board.lawn, board.balloon)
