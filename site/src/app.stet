@@ -3,21 +3,38 @@ import icons { Icon }
 import ./cards { Hand, Opponent }
 import ./play
 import ./scene { Scene }
+import ./slates { Diary }
 import ./verdict { Verdict }
 import ./words
 
+type Slate = | diary
+
+var open_slate: Slate? = none
+
 view Page() {
   <main class="dark">
-    <header>
-      <h1>"Anywhere but the " <span class="pink">"Cake"</span></h1>
-    </header>
+    <Heading/>
     <Scene/>
     <Ledge/>
     <div class="duel">
       if play.ending is some(ending) { <Verdict ending={ending}/> } else { <Hand/> }
       <Opponent/>
     </div>
+    if @open_slate is not none { <Diary on.close={@open_slate = none}/> }
   </main>
+}
+
+view Heading() {
+  <header>
+    <h1>"Anywhere but the " <span class="pink">"Cake"</span></h1>
+    <div class="row">
+      <button id="diary" class="chalked quiet" on.click={@open_slate = :diary}>
+        <Icon name={icons.calendar_heart}/>
+        "Wedding {play.wedding.number()}"
+        <span class="wide-only">"({play.wedding.names})"</span>
+      </button>
+    </div>
+  </header>
 }
 
 view Ledge() {

@@ -1,4 +1,5 @@
 // The wedding: where everything stands, how it may be moved, and what a balloon can hit.
+import json { Json }
 import ./flight { Card, Flight, Place, lake, last_space }
 
 // A basket at exactly these heights just scrapes over.
@@ -8,6 +9,7 @@ pub const marquee_height = 4
 pub type Space = Int where 1 <= it <= last_space
 pub type Piece = couple | band | cake
 pub type Ending = grass | couple | band | cake | marquee | lake
+Ending is Json
 
 // No two things share a space.
 pub data Lawn { marquee: Space, couple: Space, band: Space, cake: Space }

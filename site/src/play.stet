@@ -1,14 +1,16 @@
 // The flight that's on the screen, and the pace at which its turns play out.
+import router
 import ./flight { Card }
 import ./game { Game }
+import ./logbook
 import ./photographer
 import ./season { Wedding }
 import ./solver
 
 pub type Phase = resting | burning | replying | drifting
 
-pub var wedding = Wedding.ada
-pub var position = Wedding.ada.deal()
+pub var wedding = opening_wedding()
+pub var position = opening_wedding().deal()
 pub var phase = Phase.resting
 
 // How things stood at the start of each turn so far.
@@ -41,6 +43,14 @@ pub fn start(next: Wedding) {
   @wedding = next
   @position = next.deal()
   @earlier = []
+  router.replace("?wedding={next.number()}")
+}
+
+// The address names the wedding, so that a friend can be sent the same deal.
+fn opening_wedding() -> Wedding {
+  linked = router.query("wedding")?.to_int()
+  if linked is some(number) and season.numbered(number) is some(found) { return found }
+  logbook.next_after(0) else :ada
 }
 
 // Turns are counted from 0.
@@ -93,6 +103,7 @@ pub action burn(card: Card) {
   }
 
   @phase = :resting
+  if @ending is some(ending) { logbook.record(@wedding, ending) }
 }
 
 fn finish_turn() {

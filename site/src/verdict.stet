@@ -1,6 +1,8 @@
 // What takes the place of the hand once a flight is over.
 import ./lawn { Ending }
+import ./logbook
 import ./play
+import ./season { Wedding }
 import ./solver
 import ./words
 
@@ -14,7 +16,19 @@ pub view Verdict(ending: Ending) {
 }
 
 view Victory() {
+  live next = logbook.next_after(play.wedding.number())
+
+  <p>
+    if @next is none {
+      "You've landed at every wedding of the season!"
+    } else {
+      "You've landed at {logbook.landings} of the season's {Wedding.all.size} weddings."
+    }
+  </p>
   <div class="row">
+    if @next is some(wedding) {
+      <button class="chalked main" autofocus on.click={play.start(wedding)}>"Next wedding"</button>
+    }
     <button class="chalked" on.click={play.go_back_to(0)}>"Fly it again"</button>
   </div>
 }

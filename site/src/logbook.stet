@@ -1,0 +1,30 @@
+// What the pilot has done, which the browser keeps between visits.
+import json { Json }
+import storage
+import ./lawn { Ending }
+import ./season { Wedding }
+
+data Logbook { landed: List<Int> = [], endings: List<Ending> = [] }
+Logbook is Json
+
+live saved = storage.slot("logbook", Logbook {})
+
+pub live landings = Wedding.all.count(it => has_landed(it))
+
+pub fn has_landed(wedding: Wedding) -> Bool { @saved.value.landed.has(wedding.number()) }
+
+pub fn has_seen(ending: Ending) -> Bool { @saved.value.endings.has(ending) }
+
+// The next wedding that still needs a landing, going round to the start of the season if need be.
+pub fn next_after(number: Int) -> Wedding? {
+  remaining = Wedding.all.filter(it => not has_landed(it))
+  remaining.first_where(it => it.number() > number) else try remaining.first()
+}
+
+pub fn record(wedding: Wedding, ending: Ending) {
+  number = wedding.number()
+  @saved.change(book => {
+    if ending == :grass and not book.landed.has(number) { book.landed.push(number) }
+    if not book.endings.has(ending) { book.endings.push(ending) }
+  })
+}

@@ -1,0 +1,23 @@
+.slate {
+  width: min(58rem, 100vw - 1rem);
+  max-width: none;
+  border: 6px solid #8a6642;
+  border-radius: 6px;
+  background: var(--board);
+  color: var(--white);
+}
+
+.top { display: flex; align-items: center; justify-content: space-between }
+h2 { margin: 0; font-size: 1.6em; letter-spacing: 0 }
+p { margin: 0.8rem 0; color: var(--dim) }
+
+.weddings {
+  display: grid;
+  grid-template-columns: repeat(auto-fill, minmax(min(10rem, 45%), 1fr));
+  gap: 0.5rem;
+}
+
+.weddings button { flex-direction: column; gap: 0; height: auto; padding-inline: 0.2em; font-size: 0.9em }
+.weddings button:not(.main) { border-color: #ffffff30 }
+.weddings .landed, .landed small { color: var(--green) }
+small { color: var(--dim) }
