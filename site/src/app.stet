@@ -1,13 +1,15 @@
 // Anywhere but the Cake: land a sinking balloon in a card duel with a wedding photographer.
 import icons { Icon }
 import ./cards { Hand, Opponent }
+import ./lawn { Ending }
+import ./logbook
 import ./play
 import ./scene { Scene }
-import ./slates { Diary }
+import ./slates { Album, Diary }
 import ./verdict { Verdict }
 import ./words
 
-type Slate = | diary
+type Slate = diary | album
 
 var open_slate: Slate? = none
 
@@ -20,7 +22,12 @@ view Page() {
       if play.ending is some(ending) { <Verdict ending={ending}/> } else { <Hand/> }
       <Opponent/>
     </div>
-    if @open_slate is not none { <Diary on.close={@open_slate = none}/> }
+    if @open_slate is some(slate) {
+      match slate {
+        :diary => <Diary on.close={@open_slate = none}/>
+        :album => <Album on.close={@open_slate = none}/>
+      }
+    }
   </main>
 }
 
@@ -32,6 +39,9 @@ view Heading() {
         <Icon name={icons.calendar_heart}/>
         "Wedding {play.wedding.number()}"
         <span class="wide-only">"({play.wedding.names})"</span>
+      </button>
+      <button class="chalked quiet" on.click={@open_slate = :album}>
+        <Icon name={icons.camera}/>"Album {logbook.photos}/{Ending.all.size}"
       </button>
     </div>
   </header>

@@ -10,6 +10,7 @@ Logbook is Json
 live saved = storage.slot("logbook", Logbook {})
 
 pub live landings = Wedding.all.count(it => has_landed(it))
+pub live photos = Ending.all.count(it => has_seen(it))
 
 pub fn has_landed(wedding: Wedding) -> Bool { @saved.value.landed.has(wedding.number()) }
 

@@ -21,3 +21,22 @@ p { margin: 0.8rem 0; color: var(--dim) }
 .weddings button:not(.main) { border-color: #ffffff30 }
 .weddings .landed, .landed small { color: var(--green) }
 small { color: var(--dim) }
+
+.album {
+  display: grid;
+  grid-template-columns: repeat(auto-fit, min(14rem, 44%));
+  justify-content: center;
+  gap: 1.4rem min(2.4rem, 6%);
+}
+
+.album > :nth-child(odd) { rotate: -2deg }
+.album > :nth-child(even) { rotate: 1.5deg }
+
+.missing {
+  display: grid;
+  place-content: center;
+  aspect-ratio: 6 / 7;
+  border: 2px dashed #ffffff40;
+  color: var(--dim);
+  text-align: center;
+}

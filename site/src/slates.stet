@@ -1,7 +1,9 @@
 // The dialogs that open over the board.
 import icons { Icon }
 import widgets/dialog { Dialog }
+import ./lawn { Ending }
 import ./logbook
+import ./photo { Photo }
 import ./play
 import ./season { Wedding }
 
@@ -28,6 +30,21 @@ pub view Diary(on.close) {
             if is_landed { <Icon name={icons.check}/>"landed" } else { {wedding.difficulty()} }
           </small>
         </button>
+      }
+    </div>
+  </Slate>
+}
+
+pub view Album(on.close) {
+  <Slate title="The photographer's album" on.close={on.close()}>
+    <p>"There's a picture for each way that a flight can end."</p>
+    <div class="album">
+      for ending in Ending.all {
+        if logbook.has_seen(ending) {
+          <div><Photo ending={ending}/></div>
+        } else {
+          <div class="missing">"Reserved for the {ending.name}"</div>
+        }
       }
     </div>
   </Slate>
