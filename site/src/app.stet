@@ -1,20 +1,21 @@
 // Anywhere but the Cake: land a sinking balloon in a card duel with a wedding photographer.
 import icons { Icon }
 import ./cards { Hand, Opponent }
+import ./keys
 import ./lawn { Ending }
 import ./logbook
 import ./play
 import ./scene { Scene }
-import ./slates { Album, Diary }
+import ./slates { Album, Diary, Rules }
 import ./verdict { Verdict }
 import ./words
 
-type Slate = diary | album
+type Slate = diary | album | rules
 
 var open_slate: Slate? = none
 
 view Page() {
-  <main class="dark">
+  <main class="dark" on.keydown={keys.press(event)}>
     <Heading/>
     <Scene/>
     <Ledge/>
@@ -25,6 +26,7 @@ view Page() {
     if @open_slate is some(slate) {
       match slate {
         :diary => <Diary on.close={@open_slate = none}/>
+        :rules => <Rules on.close={@open_slate = none}/>
         :album => <Album on.close={@open_slate = none}/>
       }
     }
@@ -42,6 +44,9 @@ view Heading() {
       </button>
       <button class="chalked quiet" on.click={@open_slate = :album}>
         <Icon name={icons.camera}/>"Album {logbook.photos}/{Ending.all.size}"
+      </button>
+      <button class="chalked quiet" on.click={@open_slate = :rules}>
+        <Icon name={icons.book_open}/>"Rules"
       </button>
     </div>
   </header>

@@ -27,6 +27,18 @@
 
 .stage { position: relative }
 
+.premise {
+  position: absolute;
+  inset: 25% 14% auto 24%;
+  margin: 0;
+  font-size: clamp(0.85rem, 2vw, 1.4rem);
+  line-height: 1.3;
+  text-align: center;
+  rotate: -1.5deg;
+}
+
+.premise span { display: block; font-size: 1.4em }
+
 /* The photo goes on the side of the sky that the balloon isn't on. */
 .snapshot {
   position: absolute;

@@ -13,6 +13,12 @@ import ./words
 pub view Scene() {
   <div class="stage">
     <Picture/>
+    if play.earlier.is_empty() and play.previewed is none {
+      <p class="premise">
+        "Nearly out of fuel, and the last lawn has a wedding on it."
+        <span class="green">"Touch empty grass to win."</span>
+      </p>
+    }
     if play.ending is some(ending) {
       <div class="flash"></div>
       <div class="snapshot" class.left={play.board.balloon.space > 7}><Photo ending={ending}/></div>

@@ -1,6 +1,9 @@
 // The dialogs that open over the board.
 import icons { Icon }
 import widgets/dialog { Dialog }
+import widgets/shortcuts
+import ./flight
+import ./keys
 import ./lawn { Ending }
 import ./logbook
 import ./photo { Photo }
@@ -47,6 +50,31 @@ pub view Album(on.close) {
         }
       }
     </div>
+  </Slate>
+}
+
+pub view Rules(on.close) {
+  <Slate title="How to play" on.close={on.close()}>
+    <p>
+      "You're nearly out of fuel, and the last lawn before the lake has a wedding on it. "
+      <span class="green">"Touch empty grass to win."</span>
+    </p>
+    <h3 class="orange">"1. You burn a card"</h3>
+    <p>
+      "Its heat lifts you by its number, two turns later. The yellow cross is your landing if you burn nothing more. You have to burn a card each turn, and when they're all gone you coast."
+    </p>
+    <h3 class="pink">"2. The photographer gets that card"</h3>
+    <p>
+      "Each turn the photographer may spend one card to move the couple, the band or the cake exactly that many spaces toward the cross. They can't go past the cross, meet or pass each other, or stop in the marquee or the lake. The photographer can't see your hand."
+    </p>
+    <h3 class="blue">"3. You drift 1 space and sink {flight.sink}"</h3>
+    <p>
+      "You need a height of {lawn.marquee_height} to clear the marquee, and {lawn.party_height} to clear the couple, the band or the cake. Point at a card, or tap it once, to see where it would take you and which moves it would hand over."
+    </p>
+    <details class="wide-only">
+      <summary>"Keys"</summary>
+      <shortcuts.Sheet commands={keys.commands}/>
+    </details>
   </Slate>
 }
 

@@ -1,0 +1,34 @@
+import test_tabs { open_tab, wait }
+import ./helpers { held, status }
+
+with test_tabs
+
+test "a number burns its card, if that's in the hand" {
+  tab = open_tab("/")
+  for key in ["1", "4", "4", "5"] {
+    tab.press(key)
+    wait(3s)
+  }
+
+  expect held(tab) == "4 5"
+  tab.press("u")
+  expect held(tab) == "4"
+  tab.press("r")
+  tab.press("u")
+  tab.press("h")
+  expect held(tab) == "" and status(tab).starts_with("Burn the 4,")
+}
+
+test "no card is burned behind a dialog, or after a crash" {
+  tab = open_tab("/")
+  tab.click("Rules")
+  tab.press("4")
+  tab.click("Close")
+  expect held(tab) == ""
+  for key in ["2", "4", "5"] {
+    tab.press(key)
+    wait(3s)
+  }
+
+  expect status(tab) == "You hit the marquee." and held(tab) == "4"
+}
