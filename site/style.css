@@ -52,7 +52,7 @@ body {
 
 .chalked.main { color: var(--yellow); background: #f9e48c1c }
 .chalked.quiet { padding-inline: 0.45em; border-color: transparent; box-shadow: none }
-.chalked:hover:enabled { background: #ffffff22 }
+.chalked:hover:not([aria-disabled="true"]) { background: #ffffff22 }
 
 /* Every drawing is made with these. The mask lets the board show through, as chalk does. */
 .chalk {

@@ -28,7 +28,17 @@ h1 { margin: 0; font-size: clamp(1.7rem, 4vw, 2.4rem); letter-spacing: 0; rotate
 }
 
 .row { --gap: 0.2rem }
-.ledge p { flex: 1 1 18rem; margin: 0; color: var(--yellow) }
+
+/* There's always room for two lines, so that a preview doesn't move the cards from under a finger. */
+.ledge p {
+  display: grid;
+  flex: 1 1 24rem;
+  align-content: center;
+  height: 2.4em;
+  margin: 0;
+  color: var(--yellow);
+  line-height: 1.15;
+}
 
 .duel {
   display: grid;
@@ -38,6 +48,6 @@ h1 { margin: 0; font-size: clamp(1.7rem, 4vw, 2.4rem); letter-spacing: 0; rotate
 }
 
 @media (width < 46rem) {
-  main { align-content: start }
+  main { align-content: start; font-size: 1rem }
   .duel { grid-template-columns: minmax(0, 1fr) }
 }

@@ -62,15 +62,19 @@ view Ledge() {
   <div class="ledge">
     <p role="status">{@message}</p>
     <div class="row">
-      <button class="chalked quiet" disabled={not play.is_choosing} on.click={play.ask_for_hint()}>
+      <button
+        class="chalked quiet"
+        aria-disabled={not play.is_choosing}
+        on.click={play.ask_for_hint()}
+      >
         <Icon name={icons.lightbulb}/>"Hint"
       </button>
-      <button class="chalked quiet" disabled={play.earlier.is_empty()} on.click={play.undo()}>
+      <button class="chalked quiet" aria-disabled={play.earlier.is_empty()} on.click={play.undo()}>
         <Icon name={icons.undo_2}/>"Undo"
       </button>
       <button
         class="chalked quiet"
-        disabled={play.earlier.is_empty()}
+        aria-disabled={play.earlier.is_empty()}
         on.click={play.go_back_to(0)}
       >
         <Icon name={icons.eraser}/>"Restart"

@@ -88,3 +88,8 @@ test "a hint points to a safe card for one turn, and admits it when there's none
   expect status(tab) == "No card is sure to work from here. Undo, or hope for a slip."
   expect tab.count(css(".hinted")) == 0
 }
+
+test "random clicking breaks nothing" {
+  set_time_limit(120s)
+  open_tab("/").run_random_steps(150)
+}

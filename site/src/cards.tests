@@ -45,3 +45,11 @@ test "a finger's first tap previews a card, and its second burns it" {
   tab.tap("Burn 6")
   expect held(tab) == "6"
 }
+
+test "the page fits narrow screens, and a preview doesn't move the cards" {
+  tab = open_tab("/")
+  tab.resize(each(340, 800), 700)
+  before = tab.bounding_box("Burn 2")
+  tab.hover("Burn 6")
+  expect tab.bounding_box("Burn 2") == before and not tab.overflows_horizontally(css("html"))
+}

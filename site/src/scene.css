@@ -22,7 +22,8 @@
 @keyframes flicker { from { scale: 0.7 0.9 } to { scale: 0.9 1.3 } }
 
 @media (width < 46rem), (height < 34rem) {
-  .scene { --lettering: 36px; stroke-width: 4 }
+  .scene { --lettering: 38px; stroke-width: 4; mask-image: none }
+  .stage { margin: 0.5rem -0.9rem }
 }
 
 .stage { position: relative }

@@ -1,5 +1,5 @@
 // Looks for deals that are worth playing. Good ones are too rare to find while someone waits, so
-// the page doesn't import this file. The rows in season.stet were picked from what this prints:
+// the page doesn't import this file. The rows in season.stet were adapted from what this prints:
 //
 //     stet eval --for 10m site/src/scout.stet 'search(each(1..=60), 5000).map(as_row)'
 import random { Rng }

@@ -44,8 +44,8 @@ pub fn numbered(number: Int) -> Wedding? { Wedding.all.first_where(it => it.numb
 
 pub fn Wedding.difficulty(self) -> Str {
   match @number() {
-    1..=6 => "gentle"
-    7..=18 => "tricky"
+    1..=5 => "gentle"
+    6..=15 => "tricky"
     else => "fiendish"
   }
 }
