@@ -7,6 +7,7 @@ import ./logbook
 import ./play
 import ./scene { Scene }
 import ./slates { Album, Diary, Rules }
+import ./sound
 import ./verdict { Verdict }
 import ./words
 
@@ -47,6 +48,14 @@ view Heading() {
       </button>
       <button class="chalked quiet" on.click={@open_slate = :rules}>
         <Icon name={icons.book_open}/>"Rules"
+      </button>
+      <button
+        class="chalked quiet"
+        aria-label="Sound"
+        aria-pressed={sound.is_on}
+        on.click={sound.toggle()}
+      >
+        <Icon name={if sound.is_on { icons.volume_2 } else { icons.volume_x }}/>
       </button>
     </div>
   </header>

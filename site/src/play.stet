@@ -6,6 +6,7 @@ import ./logbook
 import ./photographer
 import ./season { Wedding }
 import ./solver
+import ./sound
 
 pub type Phase = resting | burning | replying | drifting
 
@@ -93,6 +94,7 @@ pub action burn(card: Card) {
   @earlier.push(@position)
   @position = @position.after_burn(card)
   @phase = :burning
+  sound.burner(card)
   await sleep(550ms)
   await finish_turn()
 
@@ -103,7 +105,10 @@ pub action burn(card: Card) {
   }
 
   @phase = :resting
-  if @ending is some(ending) { logbook.record(@wedding, ending) }
+  if @ending is some(ending) {
+    logbook.record(@wedding, ending)
+    sound.finale(ending)
+  }
 }
 
 fn finish_turn() {
@@ -113,6 +118,7 @@ fn finish_turn() {
   @phase = :replying
   if reply is some(move) {
     @position.board = @board.after_move(move) else panic("the photographer's moves are allowed")
+    sound.footsteps(move.card)
     await sleep(750ms)
   }
 
