@@ -52,6 +52,13 @@ pub data Lift { heat: Heat, key space: Int, height: Int }
 
 // The heat that's on its way, and where each lot of it will put the balloon.
 pub fn Flight.lifts(self) -> List<Lift> {
+  claim every lift in result {
+    lift.space == @space + 1 and lift.heat == @heat_next_turn
+      or lift.space == @space + 2 and lift.heat == @heat_in_two_turns
+  }
+
+  claim result.sum(lift => Int(lift.heat)) == @heat_next_turn + @heat_in_two_turns
+
   next = @after_drift()
   [
     Lift { heat: @heat_next_turn, space: @space + 1, height: next.height },
@@ -66,6 +73,7 @@ pub proof fn heat_arrives_on_time(start: Flight, card: Card, next_card: Card) {
 
   spec first = start.after_burn(card).after_drift()
   spec second = first.after_burn(next_card).after_drift()
+  claim first.height == max(start.height - sink + start.heat_next_turn, 0)
   claim first.height == start.after_drift().height
   claim second.height == max(first.height - sink + card, 0)
   claim first.after_drift().height == second.height

@@ -31,6 +31,14 @@ pub fn Lawn.space_of(self, piece: Piece) -> Space {
 // Moves a piece toward the landing. This is none if the piece would go past the landing, meet
 // another piece on the way, or stop inside the marquee, though it may walk through that.
 pub fn Lawn.after_move(self, piece: Piece, card: Card, landing: Place) -> Lawn? {
+  spec start = @space_of(piece)
+  spec goal = if start < landing { start + card } else { start - card }
+  spec is_clear = every other: Piece {
+    other == piece or not (min(start, goal) <= @space_of(other) <= max(start, goal))
+  }
+
+  claim (result is not none)
+    == (card <= (start - landing).abs() and is_clear and goal != @marquee and goal != lake)
   claim if result is some(moved) {
     (moved.space_of(piece) - @space_of(piece)).abs() == card
       and (moved.space_of(piece) - landing).abs() == (@space_of(piece) - landing).abs() - card
@@ -68,6 +76,11 @@ pub fn Lawn.ending(self, balloon: Flight) -> Ending? {
     and every piece: Piece { @space_of(piece) != balloon.space }
   claim (result == :grass) == (balloon.height == 0 and balloon.space <= last_space and is_empty)
   claim if result is none { not balloon.is_down() }
+
+  // The balloon never flies through anything.
+  claim if result is none and not is_empty {
+    balloon.height >= if balloon.space == @marquee { marquee_height } else { party_height }
+  }
 
   (space, height) = (balloon.space, balloon.height)
   if space == lake { return :lake }

@@ -5,23 +5,23 @@ import ./game { Game, Move }
 
 // What "a safe landing against the best play" means: the pilot has a card such that, whatever the
 // reply, the same is true a turn later, and so on until the basket is on empty grass.
-pub spec fn is_winnable(position: Game) -> Bool {
-  lands_within(position, lake - position.board.balloon.space)
-}
+pub spec fn is_winnable(position: Game) -> Bool { lands_within(position, turns_left(position)) }
 
 spec fn lands_within(position: Game, turns: Int) -> Bool {
-  if position.board.ending() is some(ending) { return ending == :grass }
-  if turns <= 0 { return false }
-  if position.hand.is_empty() {
-    return every reply: Move? { lands_within(position.after_reply(reply), turns - 1) }
-  }
+  decreases (max(turns, 0), 1)
 
-  any card in position.hand {
-    every reply: Move? {
-      lands_within(position.after_burn(card).after_reply(reply), turns - 1)
-    }
-  }
+  if position.board.ending() is some(ending) { return ending == :grass }
+  if position.hand.is_empty() { return lands_after_every_reply(position, turns) }
+  any card in position.hand { lands_after_every_reply(position.after_burn(card), turns) }
 }
+
+spec fn lands_after_every_reply(position: Game, turns: Int) -> Bool {
+  decreases (max(turns, 0), 0)
+
+  turns > 0 and every reply: Move? { lands_within(position.after_reply(reply), turns - 1) }
+}
+
+spec fn turns_left(position: Game) -> Int { lake - position.board.balloon.space }
 
 // This is asked at the start of a turn.
 pub fn can_land(position: Game) -> Bool {
@@ -40,7 +40,7 @@ pub fn can_land(position: Game) -> Bool {
 fn survives_every_reply(position: Game) -> Bool {
   require position.board.balloon.space < lake
   decreases (lake - position.board.balloon.space, 0)
-  claim result == every reply: Move? { is_winnable(position.after_reply(reply)) }
+  claim result == lands_after_every_reply(position, turns_left(position))
 
   if not can_land(position.after_reply(none)) { return false }
   for move in position.board.moves() {
@@ -55,7 +55,7 @@ pub fn is_safe(position: Game, card: Card) -> Bool {
   require position.board.ending() is none
   claim result
     == (position.hand.has(card)
-      and every reply: Move? { is_winnable(position.after_burn(card).after_reply(reply)) })
+      and lands_after_every_reply(position.after_burn(card), turns_left(position)))
 
   position.hand.has(card) and survives_every_reply(position.after_burn(card))
 }
@@ -65,7 +65,7 @@ pub fn safe_card(position: Game) -> Card? {
   claim (result is not none) == (is_winnable(position) and not position.hand.is_empty())
   claim if result is some(card) {
     position.hand.has(card)
-      and every reply: Move? { is_winnable(position.after_burn(card).after_reply(reply)) }
+      and lands_after_every_reply(position.after_burn(card), turns_left(position))
   }
 
   for card in position.hand {
