@@ -53,3 +53,10 @@ test "the page fits narrow screens, and a preview doesn't move the cards" {
   tab.hover("Burn 6")
   expect tab.bounding_box("Burn 2") == before and not tab.overflows_horizontally(css("html"))
 }
+
+test "the preview says when a card's heat would come too late" {
+  tab = open_tab("/")
+  fly(tab, [4, 3, 5, 2, 2])
+  tab.hover("Burn 6")
+  expect status(tab) == "Burn 6: too late to lift you. The photographer gets no move this turn."
+}

@@ -1,4 +1,4 @@
-import test_tabs { css, open_blank_tab, open_tab }
+import test_tabs { css, open_blank_tab, open_tab, wait }
 import ./helpers { fly, status }
 
 with test_tabs
@@ -42,4 +42,16 @@ test "the last landing of the season says so" {
   fly(tab, winning_cards)
   expect tab.is_visible("You've landed at every wedding of the season!")
   expect not tab.is_visible("Next wedding")
+}
+
+test "the next wedding is a later one, even if an earlier one was skipped" {
+  tab = open_tab("/?wedding=3")
+  while not tab.is_visible("Next wedding") {
+    tab.click("Hint")
+    tab.click(css(".hinted"))
+    wait(6s)
+  }
+
+  tab.click("Next wedding")
+  expect tab.address() == "/?wedding=4"
 }

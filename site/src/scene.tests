@@ -1,4 +1,4 @@
-import test_tabs { css, open_tab }
+import test_tabs { css, open_tab, wait }
 import ./helpers { fly, place_of }
 
 with test_tabs
@@ -18,4 +18,13 @@ test "the picture is described for someone who can't see it" {
     == "Space 3, height 4. Just over the marquee! "
       + "The marquee is on 3, the couple on 5, the band on 2 and the cake on 6. "
       + "Heat on its way: 3 next turn, and 0 the turn after. With no more, you would land on 5."
+}
+
+test "the party moves before the balloon drifts" {
+  tab = open_tab("/")
+  tab.click("Burn 3")
+  wait(800ms)
+  expect place_of(tab, "#cake") == (6, 0) and place_of(tab, "#balloon") == (1, 8)
+  wait(700ms)
+  expect place_of(tab, "#balloon") == (2, 4)
 }
