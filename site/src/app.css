@@ -9,6 +9,7 @@ main {
   padding: 0.5rem 1rem;
   overflow-x: clip;
   background: none;
+  outline: none;
 }
 
 header, .ledge {

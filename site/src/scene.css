@@ -3,7 +3,6 @@
   width: 100%;
   overflow: visible;
   mask-clip: no-clip;
-  max-height: max(100dvh - 17rem, 15rem);
 }
 
 /* play.stet waits this long for a drift. */
@@ -23,16 +22,21 @@
 
 @media (width < 46rem), (height < 34rem) {
   .scene { --lettering: 38px; stroke-width: 4; mask-image: none }
-  .stage { margin: 0.5rem -0.9rem }
+  .stage { width: min(100% + 1.8rem, 130dvh); margin-block: 0.5rem }
 }
 
-.stage { position: relative }
+/* The picture is twice as wide as it's high, and leaves room for the cards below it. */
+.stage {
+  position: relative;
+  justify-self: center;
+  width: min(100%, max(200dvh - 34rem, 30rem));
+}
 
 .premise {
   position: absolute;
   inset: 25% 14% auto 24%;
   margin: 0;
-  font-size: clamp(0.85rem, 2vw, 1.4rem);
+  font-size: clamp(0.85rem, min(2vw, 2.8dvh), 1.7rem);
   line-height: 1.3;
   text-align: center;
   rotate: -1.5deg;
