@@ -107,6 +107,11 @@ pub fn Board.moves(self) -> List<Move> {
 pub fn Game.after_reply(self, reply: Move?) -> Game {
   claim result.board.balloon == @board.balloon.after_drift()
   claim result.hand == @hand
+  claim if reply is some(move) and @board.after_move(move) is some(next) {
+    result.board == next.after_drift()
+  } else {
+    result.board == @board.after_drift()
+  }
 
   moved = if reply is some(move) { @board.after_move(move) } else { none }
   Game { board: (moved else @board).after_drift(), hand: @hand }
