@@ -25,16 +25,17 @@ pub fn choose(board: Board) -> Move? {
   best
 }
 
-// Lower is better. The photographer hates standing still, and only waits if that ruins a quarter
-// more of the hands. Between equal replies, the best puts someone near the landing, ideally the
-// cake.
-fn rank(board: Board, reply: Move?, hands: [List<Card>]) -> (Int, Int, Int) {
+// Lower is better, and nothing beats a crash on this drift. The photographer hates standing still,
+// and only waits if that ruins a quarter more of the hands. Between equal replies, the best puts
+// someone near the landing, ideally the cake.
+fn rank(board: Board, reply: Move?, hands: [List<Card>]) -> (Bool, Int, Int, Int) {
   next = Game { board, hand: [] }.after_reply(reply).board
   landing = board.balloon.landing()
   escapes = hands.count(hand => solver.can_land(Game { board: next, hand }))
   nearest = Piece.all.map(piece => (next.lawn.space_of(piece) - landing).abs()).sorted()[0]
   impatience = if reply is none { hands.size } else { 0 }
-  (4 * escapes + impatience, nearest, (next.lawn.cake - landing).abs())
+  is_crash = next.ending() is some(ending) and ending != :grass
+  (not is_crash, 4 * escapes + impatience, nearest, (next.lawn.cake - landing).abs())
 }
 
 // Every different hand of the right size that the unseen cards could make.

@@ -30,6 +30,14 @@ test "the real hand is always imagined, and a crash is never passed up" (
   picks: [u8; 7],
 ) {
   set_time_limit(120s)
+  check_flight(wedding, picks)
+}
+
+test "a crash now beats one that could be forced later" {
+  check_flight(:fern, [5, 29, 216, 17, 7, 0, 0])
+}
+
+fn check_flight(wedding: Wedding, picks: [u8]) {
   var position = wedding.deal()
   for pick in picks {
     if position.board.ending() is not none { break }
