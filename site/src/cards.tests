@@ -60,3 +60,10 @@ test "the preview says when a card's heat would come too late" {
   tab.hover("Burn 6")
   expect status(tab) == "Burn 6: too late to lift you. The photographer gets no move this turn."
 }
+
+test "the cards are in view on a small laptop" {
+  tab = open_tab("/")
+  tab.resize(1366, 660)
+  card = tab.bounding_box("Burn 2")
+  expect card.y + card.height < 660.0
+}

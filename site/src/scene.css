@@ -20,11 +20,6 @@
 @keyframes sway { from { rotate: -2deg } to { rotate: 2deg } }
 @keyframes flicker { from { scale: 0.7 0.9 } to { scale: 0.9 1.3 } }
 
-@media (width < 46rem), (height < 34rem) {
-  .scene { --lettering: 38px; stroke-width: 4; mask-image: none }
-  .stage { width: min(100% + 1.8rem, 130dvh); margin-block: 0.5rem }
-}
-
 /* The picture is twice as wide as it's high, and leaves room for the cards below it. */
 .stage {
   position: relative;
@@ -67,3 +62,8 @@
 
 @keyframes develop { from { opacity: 0; scale: 1.4; rotate: 18deg } }
 @keyframes flash { from { opacity: 0.45 } }
+
+@media (width < 46rem), (height < 34rem) {
+  .scene { --lettering: 38px; stroke-width: 4; mask-image: none }
+  .stage { width: min(100% + 1.8rem, 130dvh); margin-block: 0.5rem }
+}
