@@ -34,17 +34,34 @@ pub fn Flight.after_drift(self) -> Flight {
 
 pub fn Flight.is_down(self) -> Bool { @height == 0 or @space == lake }
 
+// The height over a space ahead, if nothing more were burned and there were no ground to stop at.
+// It's worked out in one sum, so that it can't share a mistake with `after_drift`.
+spec fn height_over(balloon: Flight, space: Int) -> Int {
+  turns = space - balloon.space
+  first_heat = if turns >= 1 { balloon.heat_next_turn } else { 0 }
+  second_heat = if turns >= 2 { balloon.heat_in_two_turns } else { 0 }
+  balloon.height - sink * turns + first_heat + second_heat
+}
+
 // Where the balloon would come down on a bare lawn, if it burned nothing more.
 pub fn Flight.landing(self) -> Place {
   decreases lake - @space
   claim result >= @space
   claim (result == @space) == @is_down()
+  claim result == lake or height_over(self, result) <= 0
+  claim every space in @space..result { height_over(self, space) > 0 }
 
   if @is_down() { @space } else { @after_drift().landing() }
 }
 
 // Where the balloon will be on each turn, from the next one up to its landing.
 pub fn Flight.path(self) -> List<Flight> {
+  decreases lake - @space
+  claim result.size == @landing() - @space
+  claim every i, step in result {
+    step.space == @space + i + 1 and step.height == max(height_over(self, step.space), 0)
+  }
+
   if @is_down() { [] } else { [@after_drift()] + @after_drift().path() }
 }
 
@@ -58,6 +75,11 @@ pub fn Flight.lifts(self) -> List<Lift> {
   }
 
   claim result.sum(lift => Int(lift.heat)) == @heat_next_turn + @heat_in_two_turns
+  claim result.count(lift => lift.space == @space + 1) == min(@heat_next_turn, 1)
+  claim result.count(lift => lift.space == @space + 2) == min(@heat_in_two_turns, 1)
+  claim every lift in result {
+    lift.space > @landing() or lift.height == max(height_over(self, lift.space), 0)
+  }
 
   next = @after_drift()
   [
@@ -78,4 +100,31 @@ pub proof fn heat_arrives_on_time(start: Flight, card: Card, next_card: Card) {
   claim second.height == max(first.height - sink + card, 0)
   claim first.after_drift().height == second.height
   claim second.heat_next_turn == next_card and second.heat_in_two_turns == 0
+}
+
+// The next two steps of the path are just what happens, whatever is burned between them.
+pub proof fn the_path_comes_true(balloon: Flight, next_card: Card) {
+  require not balloon.is_down()
+
+  spec path = balloon.path()
+  spec first = balloon.after_drift()
+  spec second = first.after_burn(next_card).after_drift()
+  claim path.first() == first
+  claim if not first.is_down() {
+    path.size >= 2 and path[1].space == second.space and path[1].height == second.height
+  }
+}
+
+// With no more burns the whole path comes true, and the cross stays where it is.
+pub proof fn coasting_follows_the_path(balloon: Flight) {
+  require not balloon.is_down()
+
+  spec next = balloon.after_drift()
+  claim balloon.path() == [next] + next.path()
+  claim next.landing() == balloon.landing()
+}
+
+pub proof fn a_burn_never_brings_the_landing_nearer(balloon: Flight, card: Card) {
+  require balloon.heat_in_two_turns == 0
+  claim balloon.after_burn(card).landing() >= balloon.landing()
 }

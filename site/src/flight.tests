@@ -19,3 +19,10 @@ test "heat that comes too late doesn't move the landing" {
 test "a balloon that's still up at the end of the lawn lands in the lake" {
   expect Flight { space: 10, height: 9 }.landing() == lake
 }
+
+test "the path and the heat are at the heights that the balloon will have" {
+  balloon = Flight { space: 2, height: 4, heat_next_turn: 6, heat_in_two_turns: 5 }
+  expect balloon.path().map(it => (it.space, it.height)) == [(3, 6), (4, 7), (5, 3), (6, 0)]
+  expect balloon.lifts()
+    == [Lift { heat: 6, space: 3, height: 6 }, Lift { heat: 5, space: 4, height: 7 }]
+}
