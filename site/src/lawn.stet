@@ -75,6 +75,11 @@ pub fn Lawn.ending(self, balloon: Flight) -> Ending? {
   spec is_empty = balloon.space != @marquee
     and every piece: Piece { @space_of(piece) != balloon.space }
   claim (result == :grass) == (balloon.height == 0 and balloon.space <= last_space and is_empty)
+  claim (result == :lake) == (balloon.space > last_space)
+  claim (result == :marquee) == (balloon.space == @marquee and balloon.height < marquee_height)
+  claim (result == :couple) == (balloon.space == @couple and balloon.height < party_height)
+  claim (result == :band) == (balloon.space == @band and balloon.height < party_height)
+  claim (result == :cake) == (balloon.space == @cake and balloon.height < party_height)
   claim if result is none { not balloon.is_down() }
 
   // The balloon never flies through anything.
@@ -94,6 +99,12 @@ pub fn Lawn.ending(self, balloon: Flight) -> Ending? {
 
 // What the basket is only just clearing, if anything.
 pub fn Lawn.near_miss(self, balloon: Flight) -> Ending? {
+  claim result != :grass and result != :lake
+  claim (result == :marquee) == (balloon.space == @marquee and balloon.height == marquee_height)
+  claim (result == :couple) == (balloon.space == @couple and balloon.height == party_height)
+  claim (result == :band) == (balloon.space == @band and balloon.height == party_height)
+  claim (result == :cake) == (balloon.space == @cake and balloon.height == party_height)
+
   if @ending(balloon) is not none { return none }
   below = try @ending(Flight { ..balloon, height: balloon.height - 1 })
   if below == :grass { none } else { below }
