@@ -73,6 +73,12 @@ pub fn Board.after_move(self, move: Move) -> Board? {
       and next.held.count(it => it == move.card) == @held.count(it => it == move.card) - 1
   }
 
+  claim if result is some(next) {
+    every other: Card {
+      other == move.card or next.held.count(it => it == other) == @held.count(it => it == other)
+    }
+  }
+
   position = try @held.find(move.card)
   lawn = try @lawn.after_move(move.piece, move.card, @balloon.landing())
   var held = @held
@@ -121,4 +127,10 @@ pub fn Game.after_reply(self, reply: Move?) -> Game {
 pub fn move_between(before: Lawn, after: Lawn) -> Move? {
   piece = try Piece.all.first_where(it => before.space_of(it) != after.space_of(it))
   Move { piece, card: (after.space_of(piece) - before.space_of(piece)).abs() }
+}
+
+// The smudges and the photographer's patter learn of a move only from the lawn.
+pub proof fn a_move_can_be_read_from_the_lawn(board: Board, move: Move) {
+  claim move_between(board.lawn, board.lawn) is none
+  claim if board.after_move(move) is some(next) { move_between(board.lawn, next.lawn) == move }
 }

@@ -22,3 +22,9 @@ test "the photographer's moves are those that the held cards allow" {
   expect start().after_burn(2).board.moves()
     == [Move { piece: :couple, card: 2 }, Move { piece: :cake, card: 2 }]
 }
+
+test "a move leaves the photographer's other cards as they were" {
+  board = start().after_burn(3).after_burn(2).after_burn(3).board
+  expect board.after_move(Move { piece: :cake, card: 3 })?.held == [2, 3]
+  expect board.after_move(Move { piece: :cake, card: 2 })?.held == [3, 3]
+}
