@@ -81,9 +81,9 @@ pub fn Board.after_move(self, move: Move) -> Board? {
 
   position = try @held.find(move.card)
   lawn = try @lawn.after_move(move.piece, move.card, @balloon.landing())
-  var held = @held
+  var held = copy @held
   _ = held.remove(position)
-  Board { balloon: @balloon, lawn, spent: @spent, held }
+  Board { balloon: @balloon, lawn, spent: copy @spent, held }
 }
 
 // The third step.
@@ -91,7 +91,7 @@ pub fn Board.after_drift(self) -> Board {
   claim result.balloon == @balloon.after_drift()
   claim result.lawn == @lawn and result.spent == @spent and result.held == @held
 
-  Board { ..self, balloon: @balloon.after_drift() }
+  Board { ..copy self, balloon: @balloon.after_drift() }
 }
 
 // The moves that the photographer could make now.

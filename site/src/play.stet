@@ -1,30 +1,27 @@
 // The flight that's on the screen, and the pace at which its turns play out.
 import router
+import ./attempt { Attempt, Phase }
 import ./flight { Card }
-import ./game { Game }
+import ./game
 import ./logbook
-import ./photographer
 import ./season { Wedding }
 import ./solver
 import ./sound
 
-pub type Phase = resting | burning | replying | drifting
-
-pub var wedding = opening_wedding()
-pub var position = opening_wedding().deal()
-pub var phase = Phase.resting
-
-// How things stood at the start of each turn so far.
-pub var earlier: List<Game> = []
+var current = Attempt(opening_wedding())
 
 // The card that the pilot is thinking of burning.
 var considered: Card? = none
 
 pub var wants_hint = false
 
+pub live wedding = @current.wedding
+pub live position = @current.position
+pub live phase = @current.phase
+pub live earlier = @current.earlier
 pub live board = @position.board
 pub live ending = @board.ending()
-pub live is_choosing = @phase == :resting and @ending is none
+pub live is_choosing = @current.is_choosing()
 
 pub live last_move = if @earlier.last() is some(before) {
   game.move_between(before.board.lawn, @board.lawn)
@@ -41,9 +38,7 @@ pub live hint = if @wants_hint and @is_choosing { solver.safe_card(@position) } 
 
 pub fn start(next: Wedding) {
   interrupt()
-  @wedding = next
-  @position = next.deal()
-  @earlier = []
+  @current = Attempt(next)
   router.replace("?wedding={next.number()}")
 }
 
@@ -56,18 +51,15 @@ fn opening_wedding() -> Wedding {
 
 // Turns are counted from 0.
 pub fn go_back_to(turn: Int) {
-  before = @earlier.get(turn) else return
-  interrupt()
-  @position = before
-  @earlier.truncate(turn)
+  if @current.go_back_to(turn) { interrupt() }
 }
 
-// Takes back the last card, along with any coasting that followed it.
-pub fn undo() { go_back_to(@board.spent.size - 1) }
+pub fn undo() {
+  if @current.undo() { interrupt() }
+}
 
 fn interrupt() {
   burn.stop()
-  @phase = :resting
   @considered = none
   @wants_hint = false
 }
@@ -83,46 +75,30 @@ pub fn put_back(card: Card) {
   if @considered == card { @considered = none }
 }
 
-pub fn can_burn(card: Card) -> Bool { @is_choosing and @position.hand.has(card) }
+pub fn can_burn(card: Card) -> Bool { @current.can_burn(card) }
 
 pub action burn(card: Card) {
   skip if running
 
-  if not can_burn(card) { return }
+  if not @current.burn(card) { return }
   @considered = none
   @wants_hint = false
-  @earlier.push(@position)
-  @position = @position.after_burn(card)
-  @phase = :burning
   sound.burner(card)
-  await sleep(550ms)
-  await finish_turn()
-
-  // Once the fuel is gone there's nothing to decide, so the remaining turns play themselves.
-  while @position.hand.is_empty() and @ending is none {
-    @earlier.push(@position)
-    await finish_turn()
+  while @phase != :resting {
+    if @phase == :replying and @last_move is some(move) { sound.footsteps(move.card) }
+    await sleep(length_of(@phase))
+    @current.advance()
   }
 
-  @phase = :resting
   if @ending is some(ending) {
     logbook.record(@wedding, ending)
     sound.finale(ending)
   }
 }
 
-fn finish_turn() {
-  reply = photographer.choose(@board)
-  next = @position.after_reply(reply)
-
-  @phase = :replying
-  if reply is some(move) {
-    @position.board = @board.after_move(move) else panic("the photographer's moves are allowed")
-    sound.footsteps(move.card)
-    await sleep(750ms)
-  }
-
-  @phase = :drifting
-  await sleep(700ms)
-  @position = next
+table length_of(shown: Phase) -> Duration {
+  :resting  => 0ms
+  :burning  => 550ms
+  :replying => 750ms
+  :drifting => 700ms
 }

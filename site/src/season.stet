@@ -52,6 +52,7 @@ pub fn Wedding.difficulty(self) -> Str {
 
 pub fn Wedding.deal(self) -> Game {
   claim solver.is_winnable(result)
+  claim result.hand == @hand
   claim result.board.spent.is_empty() and result.board.held.is_empty()
 
   party = Lawn { marquee: @marquee, couple: @couple, band: @band, cake: @cake }

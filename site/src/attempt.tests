@@ -1,0 +1,28 @@
+// Burns a card, and lists the phases that are shown before the pilot is next asked.
+fn play_turn(edit attempt: Attempt, card: Card) -> List<Phase> {
+  expect attempt.burn(card)
+  var phases = List<Phase>()
+  while attempt.phase != :resting {
+    phases.push(attempt.phase)
+    attempt.advance()
+  }
+
+  phases
+}
+
+test "a turn has a reply only if the photographer moves" {
+  var attempt = Attempt(:ada)
+  expect play_turn(edit attempt, 4) == [:burning, :drifting]
+  expect play_turn(edit attempt, 3) == [:burning, :replying, :drifting]
+  expect attempt.position.board.lawn.cake == 6 and attempt.position.board.balloon.space == 3
+}
+
+test "the last card is followed by coasting, and an undo takes back both" {
+  var attempt = Attempt(:ada)
+  for card in [4, 2, 5, 2, 6, 6] { _ = play_turn(edit attempt, card) }
+  before = attempt
+  expect play_turn(edit attempt, 3).count(it => it == :drifting) == 3
+  expect attempt.position.board.ending() == :grass and attempt.earlier.size == 9
+  expect attempt.undo()
+  expect attempt == before
+}
