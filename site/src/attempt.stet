@@ -1,9 +1,10 @@
 // One try at a wedding, a phase at a time. Only this file can change an Attempt, so its claims hold
 // after every event on the page, even in the middle of a turn.
 import ./flight { Card }
-import ./game { Game }
+import ./game { Board, Game }
 import ./photographer
 import ./season { Wedding }
+import ./solver
 
 pub type Phase = resting | burning | replying | drifting
 
@@ -19,15 +20,61 @@ pub type Attempt {
   claim makes_up(@position, @wedding.hand)
   claim every before in @earlier { makes_up(before, @wedding.hand) }
 
+  // The flight began with the deal, and each turn since has followed from the one before.
+  claim @wedding.opens_with(@earlier.first() else @position)
+  claim solver.is_winnable(@earlier.first() else @position)
+  claim every turn in 1..@earlier.size { follows(@earlier[turn], @earlier[turn - 1], :resting) }
+  claim if @earlier.last() is some(before) {
+    follows(@position, before, @phase)
+  } else {
+    @phase == :resting
+  }
+
+  // The balloon drifts once a turn, and each card's heat is due two spaces after it was burned.
+  claim @position.board.balloon.space == @earlier.size + if @phase == :resting { 1 } else { 0 }
+  claim keeps_time(@position, @earlier.size)
+  claim every turn, before in @earlier {
+    before.board.balloon.space == turn + 1 and keeps_time(before, turn)
+  }
+
+  // The page never waits for a pilot who has no card to burn.
+  claim if @phase == :resting and @position.board.ending() is none { not @position.hand.is_empty() }
+
 spec fn makes_up(position: Game, deal: [Card]) -> Bool {
-  every card: Card {
+  position.hand.size + position.board.spent.size == deal.size and every card: Card {
     position.hand.count(it => it == card) + position.board.spent.count(it => it == card)
       == deal.count(it => it == card)
   }
 }
 
+// Whether a turn that began at `before` has come to `now` in this phase, or by its end if that's
+// :resting. The photographer's reply depends on the board alone.
+spec fn follows(now: Game, before: Game, phase: Phase) -> Bool {
+  card = now.board.spent.last() else return false
+  lit = if before.hand.is_empty() { before } else { before.after_burn(card) }
+  chosen = photographer.choose(lit.board)
+  allowed = if chosen is some(move) { lit.board.after_move(move) } else { some(lit.board) }
+  moved = allowed else return false
+  before.board.ending() is none
+    and (before.hand.is_empty() or before.hand.has(card))
+    and now.hand == lit.hand
+    and now.board == match phase {
+      :burning => lit.board
+      :replying | :drifting => moved
+      :resting => moved.after_drift()
+    }
+}
+
+// A card has been burned on each of these turns until the hand ran out, the first over space 1.
+spec fn keeps_time(position: Game, turns: Int) -> Bool {
+  (balloon, spent) = (position.board.balloon, position.board.spent)
+  (spent.size == turns or spent.size < turns and position.hand.is_empty())
+    and balloon.heat_next_turn == (spent.get(balloon.space - 2) else 0)
+    and balloon.heat_in_two_turns == (spent.get(balloon.space - 1) else 0)
+}
+
 pub fn Attempt.new(wedding: Wedding) -> Attempt {
-  claim result == Attempt { wedding, position: wedding.deal(), phase: :resting, earlier: [] }
+  claim result.wedding == wedding and result.earlier.is_empty()
 
   Attempt { wedding, position: wedding.deal() }
 }
@@ -59,11 +106,19 @@ pub fn Attempt.burn(edit self, card: Card) -> Bool {
 
 // Ends the phase that's being shown, and begins the next.
 pub fn Attempt.advance(edit self) {
-  claim @wedding == old @wedding
+  spec balloon = old @position.board.balloon
+  claim match old @phase {
+    :resting => identical(self, old self)
+    :burning => @position.board.balloon == balloon and @phase is :replying | :drifting
+    :replying => @position == old @position and @phase == :drifting
+    :drifting => @position.board.balloon == balloon.after_drift()
+  }
+
+  claim @wedding == old @wedding and @position.hand == old @position.hand
 
   match @phase {
     :resting => {}
-    :burning => @reply()
+    :burning => @phase = reply(edit @position.board)
     :replying => @phase = :drifting
     :drifting => {
       @position.board = @position.board.after_drift()
@@ -72,25 +127,28 @@ pub fn Attempt.advance(edit self) {
       // Once the fuel is gone there's nothing to decide, so the remaining turns play themselves.
       if @position.hand.is_empty() and @position.board.ending() is none {
         @earlier.push(@position)
-        @reply()
+        @phase = reply(edit @position.board)
       }
     }
   }
 }
 
-fn Attempt.reply(edit self) {
-  if photographer.choose(@position.board) is some(move) {
-    @position.board =
-      @position.board.after_move(move) else panic("the photographer's moves are allowed")
-    @phase = :replying
+// Makes the photographer's move, if there is one, and returns the phase to show.
+fn reply(edit board: Board) -> Phase {
+  claim if photographer.choose(old board) is some(move) {
+    result == :replying and (old board).after_move(move) == board
   } else {
-    @phase = :drifting
+    result == :drifting and board == old board
   }
+
+  move = photographer.choose(board) else return :drifting
+  board = board.after_move(move) else panic("the photographer's moves are allowed")
+  :replying
 }
 
-// Turns are counted from 0. This returns false if there has been no such turn.
+// Turns are counted from 0. This returns false unless a card was burned on that turn.
 pub fn Attempt.go_back_to(edit self, turn: Int) -> Bool {
-  claim result == (0 <= turn < (old @earlier).size)
+  claim result == (0 <= turn < (old @position).board.spent.size)
   claim if result {
     @position == (old @earlier)[turn]
       and @phase == :resting
@@ -100,11 +158,24 @@ pub fn Attempt.go_back_to(edit self, turn: Int) -> Bool {
     identical(self, old self)
   }
 
-  @position = @earlier.get(turn) else return false
+  if not (0 <= turn < @position.board.spent.size) { return false }
+  @position = @earlier[turn]
   @phase = :resting
   @earlier.truncate(turn)
   true
 }
 
 // Takes back the last card, along with any coasting that followed it.
-pub fn Attempt.undo(edit self) -> Bool { @go_back_to(@position.board.spent.size - 1) }
+pub fn Attempt.undo(edit self) -> Bool {
+  spec burned = (old @position).board.spent.size
+  claim result == (burned > 0)
+  claim if result {
+    @position == (old @earlier)[burned - 1]
+      and @position.board.spent.size == burned - 1
+      and @is_choosing()
+  } else {
+    identical(self, old self)
+  }
+
+  @go_back_to(@position.board.spent.size - 1)
+}

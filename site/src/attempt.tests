@@ -26,3 +26,9 @@ test "the last card is followed by coasting, and an undo takes back both" {
   expect attempt.undo()
   expect attempt == before
 }
+
+test "there's no going back to a turn of coasting, which would leave nothing to play" {
+  var attempt = Attempt(:ada)
+  for card in [4, 2, 5, 2, 6, 6, 3] { _ = play_turn(edit attempt, card) }
+  expect not attempt.go_back_to(each(-1, 7, 8, 9))
+}

@@ -50,9 +50,19 @@ pub fn Wedding.difficulty(self) -> Str {
   }
 }
 
+// Whether this is the position in the wedding's row of the table, with nothing yet played.
+pub spec fn Wedding.opens_with(self, position: Game) -> Bool {
+  (board, party) = (position.board, position.board.lawn)
+  position.hand == @hand
+    and (board.balloon.space, board.balloon.height) == (1, @height)
+    and (board.balloon.heat_next_turn, board.balloon.heat_in_two_turns) == (0, 0)
+    and (party.marquee, party.couple, party.band, party.cake) == (@marquee, @couple, @band, @cake)
+    and board.spent.is_empty()
+}
+
 pub fn Wedding.deal(self) -> Game {
   claim solver.is_winnable(result)
-  claim result.hand == @hand
+  claim @opens_with(result) and result.hand.size == game.hand_size
   claim result.board.spent.is_empty() and result.board.held.is_empty()
 
   party = Lawn { marquee: @marquee, couple: @couple, band: @band, cake: @cake }
