@@ -65,7 +65,7 @@ view Ledge() {
   live message = match play.previewed {
     some(card) => words.preview(play.outlook, card)
     none if play.wants_hint => words.advice(play.hint)
-    none => words.status(play.board)
+    none => words.status(play.board, play.ending)
   }
 
   <div class="ledge">

@@ -5,6 +5,7 @@ import ./game { Board, Game }
 import ./photographer
 import ./season { Wedding }
 import ./solver
+import ./lawn
 
 pub type Phase = resting | burning | replying | drifting
 
@@ -77,6 +78,14 @@ pub fn Attempt.new(wedding: Wedding) -> Attempt {
   claim result.wedding == wedding and result.earlier.is_empty()
 
   Attempt { wedding, position: wedding.deal() }
+}
+
+// A flight is judged only where a drift ends, as it is by the solver. In the middle of a turn,
+// someone may step onto the space that the balloon is leaving, and isn't hit.
+pub fn Attempt.ending(self) -> lawn.Ending? {
+  claim if @phase == :resting { result == @position.board.ending() }
+
+  if @phase == :resting { @position.board.ending() } else { none }
 }
 
 pub fn Attempt.is_choosing(self) -> Bool { @phase == :resting and @position.board.ending() is none }
@@ -178,4 +187,14 @@ pub fn Attempt.undo(edit self) -> Bool {
   }
 
   @go_back_to(@position.board.spent.size - 1)
+}
+
+// The page never announces an ending and then flies on.
+pub fn an_ending_is_final(edit attempt: Attempt, card: Card) -> Bool {
+  claim result
+
+  if attempt.ending() is none { return true }
+  ended = copy attempt
+  attempt.advance()
+  not attempt.burn(card) and attempt == ended
 }

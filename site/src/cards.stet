@@ -51,7 +51,7 @@ view Pile(card: Card) {
 
 pub view Opponent() {
   <section class="opponent" aria-label="The photographer">
-    <p class="patter">"“{words.patter(play.board, play.last_move)}”"</p>
+    <p class="patter">"“{words.patter(play.board, play.ending, play.last_move)}”"</p>
     <div class="cards" role="group" aria-label="The photographer's cards">
       for i, card in play.board.held key i {
         is_new = play.phase == :burning and i == play.board.held.size - 1

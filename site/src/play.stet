@@ -20,7 +20,7 @@ pub live position = @current.position
 pub live phase = @current.phase
 pub live earlier = @current.earlier
 pub live board = @position.board
-pub live ending = @board.ending()
+pub live ending = @current.ending()
 pub live is_choosing = @current.is_choosing()
 
 pub live last_move = if @earlier.last() is some(before) {

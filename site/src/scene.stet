@@ -31,7 +31,7 @@ view Picture() {
     class="chalk scene"
     viewBox="0 0 {grid.width} {grid.depth}"
     role="img"
-    aria-label={words.describe(play.board)}
+    aria-label={words.describe(play.board, play.ending)}
   >
     <Scenery/>
     <Rulers/>

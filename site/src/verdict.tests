@@ -1,4 +1,4 @@
-import test_tabs { css, open_tab }
+import test_tabs { css, open_tab, wait }
 import ./helpers { fly, held, place_of, status }
 
 with test_tabs
@@ -30,4 +30,18 @@ test "a crash names the card that threw the landing away, and the flight can be 
   expect status(tab) == "Space 4, height 4." and held(tab) == "5 2"
   fly(tab, [4, 2, 6])
   expect status(tab) == "Empty grass. You win!"
+}
+
+test "someone who steps under the basket as it leaves isn't hit" {
+  tab = open_tab("/?wedding=3")
+  fly(tab, [5, 1, 6, 1, 6])
+  tab.click("Burn 4")
+  wait(each(800ms, 1600ms))
+  expect status(tab) == "Space 6, height 1." and place_of(tab, "#couple") == (6, 0)
+  expect tab.count(css(".verdict, #aftermath, .snapshot")) == 0
+  expect tab.texts(css(".heat .amount")) == ["+6", "+4"]
+  expect tab.has_text(css(".patter"), "Happy couple!")
+  expect tab.name_of(css(".scene")).starts_with("Space 6, height 1.")
+  wait(2s)
+  expect status(tab) == "Space 7, height 3."
 }

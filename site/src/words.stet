@@ -12,8 +12,8 @@ pub table headline(ending: Ending) -> Str {
   :lake    => "You're in the lake."
 }
 
-pub fn status(board: Board) -> Text {
-  if board.ending() is some(ending) { return headline(ending) }
+pub fn status(board: Board, ending: Ending?) -> Text {
+  if ending is some(touched) { return headline(touched) }
   place = "Space {board.balloon.space}, height {board.balloon.height}."
   match board.lawn.near_miss(board.balloon) {
     some(:cake) => "{place} A finger's width above the icing!"
@@ -43,19 +43,19 @@ pub fn advice(safe_card: Card?) -> Text {
 }
 
 // Everything in the picture that matters, for someone who can't see it.
-pub fn describe(board: Board) -> Text {
+pub fn describe(board: Board, ending: Ending?) -> Text {
   (party, balloon) = (board.lawn, board.balloon)
-  "{status(board)} The marquee is on {party.marquee}, the couple on {party.couple}, "
+  "{status(board, ending)} The marquee is on {party.marquee}, the couple on {party.couple}, "
     + "the band on {party.band} and the cake on {party.cake}. "
     + "Heat on its way: {balloon.heat_next_turn} next turn, and {balloon.heat_in_two_turns} the turn after. "
     + "With no more, you would land on {balloon.landing()}."
 }
 
 // What the photographer calls out.
-pub fn patter(board: Board, last_move: Move?) -> Text {
-  if board.ending() == :grass { return "You're not even in the shot!" }
-  if board.ending() == :lake { return "Lovely! Could you do that again?" }
-  if board.ending() is not none { return "Hold it… Perfect!" }
+pub fn patter(board: Board, ending: Ending?, last_move: Move?) -> Text {
+  if ending == :grass { return "You're not even in the shot!" }
+  if ending == :lake { return "Lovely! Could you do that again?" }
+  if ending is not none { return "Hold it… Perfect!" }
   if last_move is some(move) { return order(move) }
   if board.spent.is_empty() { return "A balloon! Oh, I must have it in the picture." }
   [
