@@ -5,7 +5,7 @@ import ./game { Board, Game }
 import ./photographer
 import ./season { Wedding }
 import ./solver
-import ./lawn
+import ./lawn { Ending }
 
 pub type Phase = resting | burning | replying | drifting
 
@@ -82,7 +82,7 @@ pub fn Attempt.new(wedding: Wedding) -> Attempt {
 
 // A flight is judged only where a drift ends, as it is by the solver. In the middle of a turn,
 // someone may step onto the space that the balloon is leaving, and isn't hit.
-pub fn Attempt.ending(self) -> lawn.Ending? {
+pub fn Attempt.ending(self) -> Ending? {
   claim if @phase == :resting { result == @position.board.ending() }
 
   if @phase == :resting { @position.board.ending() } else { none }

@@ -1,3 +1,5 @@
+import ./helpers { every_moment }
+
 // Burns a card, and lists the phases that are shown before the pilot is next asked.
 fn play_turn(edit attempt: Attempt, card: Card) -> List<Phase> {
   expect attempt.burn(card)
@@ -31,4 +33,18 @@ test "there's no going back to a turn of coasting, which would leave nothing to 
   var attempt = Attempt(:ada)
   for card in [4, 2, 5, 2, 6, 6, 3] { _ = play_turn(edit attempt, card) }
   expect not attempt.go_back_to(each(-1, 7, 8, 9))
+}
+
+// The claims are about calls that return, and this shows that none panics in the season.
+test "every possible flight ends, and each crash has a card to blame" {
+  set_time_limit(120s)
+  flights = every_moment(Attempt(each(Wedding.all))).filter(it => it.ending() is not none)
+  expect flights.any(it => it.ending() == :grass)
+  for flight in flights.filter(it => it.ending() != :grass) {
+    turn = solver.last_sure_turn(flight.earlier) else panic("the deal could be won")
+    var retry = copy flight
+    expect retry.go_back_to(turn)
+    blamed = flight.position.board.spent[turn]
+    expect retry.can_burn(blamed) and not solver.is_safe(retry.position, blamed)
+  }
 }

@@ -1,4 +1,6 @@
 import test_tabs { BrowserTab, css, wait }
+import ./attempt { Attempt }
+import ./flight
 
 // Reads a drawing's space and height back from where it is in the picture.
 pub fn place_of(tab: BrowserTab, selector: Str) -> (Int, Int) {
@@ -18,3 +20,25 @@ pub fn fly(tab: BrowserTab, cards: [Int]) {
 pub fn status(tab: BrowserTab) -> Text { tab.texts(css(".ledge [role=status]")).join("") }
 
 pub fn held(tab: BrowserTab) -> Text { tab.texts(css(".held")).join(" ") }
+
+// Every state that the page can be in from here on, whichever cards are burned.
+pub fn every_moment(start: Attempt) -> List<Attempt> {
+  var moments = List<Attempt>(), waiting: List<Attempt> = [start]
+  while waiting.pop() is some(moment) {
+    for card in 1..=flight.biggest_card {
+      if not moment.can_burn(card) { continue }
+      var next = copy moment
+      if next.burn(card) { waiting.push(next) }
+    }
+
+    if moment.phase != :resting {
+      var next = copy moment
+      next.advance()
+      waiting.push(next)
+    }
+
+    moments.push(moment)
+  }
+
+  moments
+}
