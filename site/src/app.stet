@@ -1,8 +1,8 @@
 // Anywhere but the Cake: land a sinking balloon in a card duel with a wedding photographer.
 import icons { Icon }
+import rules/lawn { Ending }
 import ./cards { Hand, Opponent }
 import ./keys
-import ./lawn { Ending }
 import ./logbook
 import ./play
 import ./scene { Scene }

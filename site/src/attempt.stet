@@ -1,11 +1,11 @@
 // One try at a wedding, a phase at a time. Only this file can change an Attempt, so its claims hold
 // after every event on the page, even in the middle of a turn.
-import ./flight { Card }
-import ./game { Board, Game }
-import ./photographer
+import rules/flight { Card }
+import rules/game { Board, Game }
+import rules/lawn { Ending }
+import rules/photographer
+import rules/solver
 import ./season { Wedding }
-import ./solver
-import ./lawn { Ending }
 
 pub type Phase = resting | burning | replying | drifting
 

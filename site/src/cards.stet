@@ -1,6 +1,6 @@
 // The two sides of the card table.
+import rules/flight { Card }
 import ./chalk/figures { Flame, Photographer }
-import ./flight { Card }
 import ./play
 import ./words
 

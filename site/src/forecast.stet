@@ -1,9 +1,9 @@
 // What's chalked in ahead of the balloon: its path, the heat on its way, and its landing.
+import rules/flight { Lift }
+import rules/game { Board }
+import rules/lawn
 import ./chalk/figures { Flame }
 import ./chalk/grid { At }
-import ./flight { Lift }
-import ./game { Board }
-import ./lawn
 
 pub view Forecast(board: Board) {
   live path = board.balloon.path()

@@ -1,6 +1,6 @@
 import test_tabs { BrowserTab, css, wait }
+import rules/flight
 import ./attempt { Attempt }
-import ./flight
 
 // Reads a drawing's space and height back from where it is in the picture.
 pub fn place_of(tab: BrowserTab, selector: Str) -> (Int, Int) {

@@ -1,6 +1,6 @@
 // The keyboard's shortcuts.
+import rules/flight { Card, biggest_card }
 import widgets/shortcuts { Command }
-import ./flight { Card, biggest_card }
 import ./play
 
 pub type Order = burn(Card) | hint | undo | restart

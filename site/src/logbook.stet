@@ -1,7 +1,7 @@
 // What the pilot has done, which the browser keeps between visits.
 import json { Json }
 import storage
-import ./lawn { Ending }
+import rules/lawn { Ending }
 import ./season { Wedding }
 
 data Logbook { landed: List<Int> = [], endings: List<Ending> = [] }

@@ -1,7 +1,7 @@
 // The photographer's picture of how a flight ended.
+import rules/lawn { Ending }
 import ./chalk/endings { Aftermath }
 import ./chalk/figures { Balloon, Figure }
-import ./lawn { Ending }
 import ./words
 
 pub view Photo(ending: Ending) {

@@ -1,11 +1,11 @@
 // The flight that's on the screen, and the pace at which its turns play out.
 import router
+import rules/flight { Card }
+import rules/game
+import rules/solver
 import ./attempt { Attempt, Phase }
-import ./flight { Card }
-import ./game
 import ./logbook
 import ./season { Wedding }
-import ./solver
 import ./sound
 
 var current = Attempt(opening_wedding())

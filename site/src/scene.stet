@@ -1,11 +1,11 @@
 // The side-on picture of the flight.
+import rules/game
+import rules/lawn { Piece }
 import ./chalk/endings { Aftermath }
 import ./chalk/figures { Balloon, Figure, Flame, Marquee }
 import ./chalk/grid { At }
 import ./chalk/scenery { Rulers, Scenery }
 import ./forecast { Forecast, Threats }
-import ./game
-import ./lawn { Piece }
 import ./photo { Photo }
 import ./play
 import ./words

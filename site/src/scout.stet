@@ -3,11 +3,11 @@
 //
 //     stet eval --for 10m site/src/scout.stet 'search(each(1..=60), 5000).map(as_row)'
 import random { Rng }
-import ./flight { Flight, biggest_card, highest_start, lake, last_space, sink }
-import ./game { Board, Game, deck, hand_size }
-import ./lawn { Lawn }
-import ./photographer
-import ./solver
+import rules/flight { Flight, biggest_card, highest_start, lake, last_space, sink }
+import rules/game { Board, Game, deck, hand_size }
+import rules/lawn { Lawn }
+import rules/photographer
+import rules/solver
 
 // What a deal's safe lines of play are like. The odds are those of picking a safe card blindly on
 // every turn, and the moves are the photographer's.

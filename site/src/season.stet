@@ -1,8 +1,8 @@
 // The season's weddings, from the gentlest to the hardest. scout.stet found their deals.
-import ./flight { Card, Flight }
-import ./game { Board, Game }
-import ./lawn { Lawn, Space }
-import ./solver
+import rules/flight { Card, Flight }
+import rules/game { Board, Game }
+import rules/lawn { Lawn, Space }
+import rules/solver
 
 pub table Wedding | names: Str | height: Int | marquee: Space | couple: Space | band: Space
     | cake: Space | hand: [Card] {

@@ -1,5 +1,5 @@
-import ./game { deck }
-import ./photographer
+import rules/game { deck }
+import rules/photographer
 
 test "every wedding is dealt seven cards of the deck, and allows a safe landing" {
   dealt = each(Wedding.all).deal()
@@ -27,3 +27,30 @@ test "following the hints wins every wedding" {
 
   expect position.board.ending() == :grass
 }
+
+test "the real hand is always imagined, and a crash is never passed up" (
+  wedding: Wedding,
+  picks: [u8; 7],
+) {
+  set_time_limit(120s)
+  check_flight(wedding, picks)
+}
+
+test "a crash now beats one that could be forced later" {
+  check_flight(:fern, [5, 29, 216, 17, 7, 0, 0])
+}
+
+fn check_flight(wedding: Wedding, picks: [u8]) {
+  var position = wedding.deal()
+  for pick in picks {
+    if position.board.ending() is not none { break }
+    lit = position.after_burn(position.hand[Int(pick) % position.hand.size])
+    expect photographer.possible_hands(lit.board).count(it => it == lit.hand) == 1
+
+    can_crash = lit.board.moves().any(move => is_crash(lit.after_reply(move)))
+    position = lit.after_reply(photographer.choose(lit.board))
+    if can_crash { expect is_crash(position) }
+  }
+}
+
+fn is_crash(position: Game) -> Bool { position.board.ending() is some(ending) and ending != :grass }

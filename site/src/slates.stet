@@ -1,10 +1,10 @@
 // The dialogs that open over the board.
 import icons { Icon }
+import rules/flight
+import rules/lawn { Ending }
 import widgets/dialog { Dialog }
 import widgets/shortcuts
-import ./flight
 import ./keys
-import ./lawn { Ending }
 import ./logbook
 import ./photo { Photo }
 import ./play

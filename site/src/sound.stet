@@ -1,8 +1,8 @@
 // The band's part, played on a synthesizer.
 import browser
 import storage
-import ./flight { Card }
-import ./lawn { Ending }
+import rules/flight { Card }
+import rules/lawn { Ending }
 
 // A browser allows sound only after a click or a key press, so this is made for the first note.
 var audio: AudioContext? = none

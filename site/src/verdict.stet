@@ -1,9 +1,9 @@
 // What takes the place of the hand once a flight is over.
-import ./lawn { Ending }
+import rules/lawn { Ending }
+import rules/solver
 import ./logbook
 import ./play
 import ./season { Wedding }
-import ./solver
 import ./words
 
 pub view Verdict(ending: Ending) {

@@ -1,7 +1,7 @@
 // What the page says about a flight.
-import ./flight { Card }
-import ./game { Board, Move }
-import ./lawn { Ending }
+import rules/flight { Card }
+import rules/game { Board, Move }
+import rules/lawn { Ending }
 
 pub table headline(ending: Ending) -> Str {
   :grass   => "Empty grass. You win!"

@@ -1,5 +1,5 @@
 // The five catastrophes, and the one good landing.
-import ../lawn { Ending }
+import rules/lawn { Ending }
 import ./figures { Balloon, Bride, Drum, Groom, Musician, Tuba }
 
 pub view Aftermath(ending: Ending) {

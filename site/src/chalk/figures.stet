@@ -1,5 +1,5 @@
 // The drawings of everything that's in play. Each stands on its own origin.
-import ../lawn { Piece }
+import rules/lawn { Piece }
 
 pub view Figure(piece: Piece) {
   match piece {

@@ -1,4 +1,6 @@
 // The computer's play. It's given only the Board, so it has no way to see the pilot's hand.
+pub module
+
 import ./flight { Card, biggest_card }
 import ./game { Board, Game, Move, deck, hand_size }
 import ./lawn { Piece }
@@ -39,7 +41,7 @@ fn rank(board: Board, reply: Move?, hands: [List<Card>]) -> (Bool, Int, Int, Int
 }
 
 // Every different hand of the right size that the unseen cards could make.
-fn possible_hands(board: Board) -> List<List<Card>> {
+pub fn possible_hands(board: Board) -> List<List<Card>> {
   var hands: List<List<Card>> = [[]]
   for number in 1..=biggest_card {
     card: Card = number

@@ -1,4 +1,6 @@
 // The duel: who holds which cards, and the three steps of a turn.
+pub module
+
 import ./flight { Card, Flight }
 import ./lawn { Ending, Lawn, Piece }
 
@@ -99,8 +101,17 @@ pub fn Board.moves(self) -> List<Move> {
   claim every move: Move { result.has(move) == (@after_move(move) is not none) }
 
   var moves = List<Move>()
-  for piece in Piece.all {
+  for done, piece in Piece.all {
+    invariant every tried: Move {
+      moves.has(tried) == (Int(tried.piece) < done and @after_move(tried) is not none)
+    }
+
     for card in 1..=flight.biggest_card {
+      invariant every tried: Move {
+        is_done = Int(tried.piece) < done or tried.piece == piece and tried.card < card
+        moves.has(tried) == (is_done and @after_move(tried) is not none)
+      }
+
       move = Move { piece, card }
       if @after_move(move) is not none { moves.push(move) }
     }

@@ -1,4 +1,6 @@
 // The wedding: where everything stands, how it may be moved, and what a balloon can hit.
+pub module
+
 import json { Json }
 import ./flight { Card, Flight, Place, lake, last_space }
 

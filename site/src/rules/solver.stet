@@ -1,5 +1,7 @@
 // Works out whether the pilot can be sure of landing, even against a photographer who sees the
 // hand.
+pub module
+
 import ./flight { Card, biggest_card, lake }
 import ./game { Game, Move }
 

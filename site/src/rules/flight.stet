@@ -1,4 +1,5 @@
 // How the balloon moves. Nothing here knows about the wedding underneath it.
+pub module
 
 // The lawn's spaces are numbered from 1, and the lake comes after the last of them.
 pub const last_space = 10
