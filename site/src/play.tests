@@ -1,0 +1,140 @@
+// These take the same steps on the page and on an Attempt, whose rules are proved, and read the
+// page back after each one.
+import test_tabs { BrowserTab, css, open_blank_tab, wait }
+import rules/game { Board }
+
+with test_tabs
+
+// A pick is a card by its place in the hand, so that it's always one that's held.
+type Step =
+  | press(Card)
+  | pick(u8)
+  | point_at(u8)
+  | end_phase
+  | end_turn
+  | undo
+  | restart
+  | choose(Wedding)
+
+// The sound is off, since that would take the tests to Chromium.
+fn open_quietly(opening: Wedding) -> BrowserTab {
+  tab = open_blank_tab()
+  tab.store(:local, "sound", "false")
+  tab.visit("/?wedding={opening.number()}")
+  tab
+}
+
+fn take_step(tab: BrowserTab, edit model: Attempt, step: Step) {
+  hand = copy model.position.hand
+  match step {
+    :press(card) => {
+      tab.press("{card}")
+      _ = model.burn(card)
+    }
+    :pick(place) => if not hand.is_empty() {
+      take_step(tab, edit model, :press(hand[Int(place) % hand.size]))
+    }
+    :point_at(place) => if model.ending() is none and not hand.is_empty() {
+      card = hand[Int(place) % hand.size]
+      tab.hover("Burn {card}")
+      shown = if model.is_choosing() { model.position.after_burn(card) } else { model.position }
+      check_forecast(tab, shown.board)
+      check_cards(tab, model)
+      tab.hover(css("h1"))
+    }
+    :end_phase => {
+      // At rest, this is long enough for an abandoned turn to show itself.
+      wait(if model.phase == :resting { 5s } else { length_of(model.phase) })
+      model.advance()
+    }
+    :end_turn => while model.phase != :resting { take_step(tab, edit model, :end_phase) }
+    :undo => {
+      tab.press("u")
+      _ = model.undo()
+    }
+    :restart => {
+      tab.press("r")
+      model = Attempt(model.wedding)
+    }
+    :choose(next) => {
+      tab.click(css("#diary"))
+      tab.click(css("#wedding-{next.number()}"))
+      model = Attempt(next)
+    }
+  }
+
+  check_page(tab, model)
+}
+
+fn check_page(tab: BrowserTab, model: Attempt) {
+  (balloon, party) = (model.position.board.balloon, model.position.board.lawn)
+  description = tab.attribute(css(".scene"), "aria-label") else panic("it has a description")
+  expect description.contains(
+    "couple on {party.couple}, the band on {party.band} and the cake on {party.cake}."
+  )
+  expect tab.is_visible(css(".verdict")) == (model.ending() is not none)
+  check_cards(tab, model)
+  if model.ending() is none {
+    expect description.starts_with("Space {balloon.space}, height {balloon.height}.")
+    check_forecast(tab, model.position.board)
+  }
+}
+
+fn check_cards(tab: BrowserTab, model: Attempt) {
+  expect tab.texts(css(".held")) == model.position.board.held.map(it => "{it}")
+  if model.ending() is none {
+    in_hand = tab.texts(css(".burner:not(.gone) b")) + tab.texts(css(".burner.pair b"))
+    expect in_hand.sorted() == model.position.hand.map(it => "{it}").sorted()
+  }
+}
+
+fn check_forecast(tab: BrowserTab, shown: Board) {
+  balloon = shown.balloon
+  for (turns, heat) in [(1, balloon.heat_next_turn), (2, balloon.heat_in_two_turns)] {
+    is_late = balloon.space + turns > balloon.landing()
+    due: Text = if is_late { "too late" } else if turns == 1 { "next turn" } else { "in 2 turns" }
+    labels: List<Text> = if heat == 0 { [] } else { ["+{heat}", due] }
+    expect tab.texts(css("#heat-{turns} text")) == labels
+  }
+
+  aloft = balloon.path().filter(it => not it.is_down())
+  expect tab.texts(css(".step")) == aloft.map(it => "{it.height}")
+}
+
+fn play_turns(tab: BrowserTab, edit model: Attempt, cards: [Card]) {
+  for card in cards {
+    take_step(tab, edit model, :press(card))
+    take_step(tab, edit model, :end_turn)
+  }
+}
+
+test "the cards and the heat are all shown after any steps" (opening: Wedding, steps: [Step; 20]) {
+  set_time_limit(120s)
+  tab = open_quietly(opening)
+  var model = Attempt(opening)
+  for step in steps { take_step(tab, edit model, step) }
+}
+
+// Steps that are drawn at random seldom get far down the lawn.
+test "the cards and the heat are all shown through any flight" (opening: Wedding, picks: [u8; 7]) {
+  set_time_limit(120s)
+  tab = open_quietly(opening)
+  var model = Attempt(opening)
+  for place in picks {
+    for step in [Step.point_at(place), :pick(place), :end_turn] { take_step(tab, edit model, step) }
+  }
+
+  expect model.ending() is not none
+}
+
+test "coasting can be interrupted in any phase, and play goes on from there" {
+  set_time_limit(120s)
+  tab = open_quietly(:ada)
+  var model = Attempt(:ada)
+  play_turns(tab, edit model, [4, 2, 5, 2, 6, 6])
+  take_step(tab, edit model, :press(3))
+  while model.phase != :resting and each(true, false) { take_step(tab, edit model, :end_phase) }
+  for step in [each(Step.undo, :restart, :choose(:lena)), :pick(0), :end_turn, :end_phase] {
+    take_step(tab, edit model, step)
+  }
+}
