@@ -3,7 +3,7 @@ main {
   display: grid;
   grid-template-columns: minmax(0, 1fr);
   align-content: center;
-  max-width: max(200dvh - 32rem, 68rem);
+  max-width: max(187.5dvh - 30rem, 68rem);
   min-height: 100dvh;
   margin: auto;
   padding: 0.5rem 1rem;

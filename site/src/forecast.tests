@@ -1,5 +1,7 @@
-import test_tabs { css, open_tab, wait }
-import ./helpers { fly, place_of }
+import test_tabs { BoundingBox, BrowserTab, css, open_tab, wait }
+import ./attempt { Attempt }
+import ./helpers { every_moment, fly, is_inside, place_of, windows }
+import ./season { Wedding }
 
 with test_tabs
 
@@ -30,4 +32,56 @@ test "heat that will come after the landing is still shown" {
   fly(tab, [4, 2, 2])
   tab.click("Burn 6")
   expect tab.texts(css(".heat text")) == ["+2", "next turn", "+6", "too late"]
+}
+
+// A new deal that flies higher needs more sky, and a case in the next test.
+test "no heat is drawn above height 10, and just three weddings get there" {
+  set_time_limit(120s)
+  wedding = each(Wedding.all)
+  lifts = every_moment(Attempt(wedding)).flat_map(it => it.position.board.balloon.lifts())
+  expect lifts.all(it => it.height <= 10)
+  expect lifts.any(it => it.height == 10) == [12, 18, 22].has(wedding.number())
+}
+
+test "at the greatest height, the heat and the balloon can be seen in every window" {
+  set_time_limit(120s)
+  (wedding, cards) = each((12, [5, 5, 6]), (18, [5, 5, 6]), (22, [4, 5, 6]))
+  tab = open_tab("/?wedding={wedding}")
+  fly(tab, cards)
+  tab.press("6")
+  expect place_of(tab, "#heat-1") == (5, 8) and place_of(tab, "#heat-2") == (6, 10)
+  check_in_view(tab, ["+6", "+6"])
+  wait(3s)
+  tab.press("3")
+  expect place_of(tab, "#heat-1") == (6, 10) and place_of(tab, "#heat-2") == (7, 9)
+  check_in_view(tab, ["+6", "+3"])
+  wait(3s)
+  expect place_of(tab, "#balloon") == (6, 10)
+  check_in_view(tab, ["+3"])
+}
+
+test "heat that's due near the ground isn't lost among the party, in any window" {
+  set_time_limit(120s)
+  tab = open_tab("/")
+  tab.press("2")
+  expect place_of(tab, "#heat-2").0 == place_of(tab, "#marquee").0
+  check_in_view(tab, ["+2"])
+}
+
+fn check_in_view(tab: BrowserTab, amounts: List<Text>) {
+  for (width, height) in windows {
+    tab.resize(width, height)
+    expect tab.texts(css(".heat .amount")) == amounts
+
+    screen = BoundingBox { x: 0.0, y: 0.0, width: F64(width), height: F64(height) }
+    picture = tab.bounding_box(css(".scene"))
+    for drawing in tab.bounding_boxes(css(".heat, #balloon")) {
+      expect is_inside(drawing, picture) and is_inside(drawing, screen)
+    }
+
+    figures = tab.bounding_boxes(css("#balloon, #marquee, #couple, #band, #cake"))
+    for amount in tab.bounding_boxes(css(".heat .amount")) {
+      expect amount.height >= 14.0 and not figures.any(it => it.overlaps(amount))
+    }
+  }
 }

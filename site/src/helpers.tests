@@ -1,6 +1,16 @@
-import test_tabs { BrowserTab, css, wait }
+import test_tabs { BoundingBox, BrowserTab, css, wait }
 import rules/flight
 import ./attempt { Attempt }
+
+// A desktop, a small laptop, a tablet, two phones, and a phone on its side.
+pub const windows = [(1280, 800), (1366, 660), (800, 1000), (390, 800), (320, 570), (800, 360)]
+
+pub fn is_inside(inner: BoundingBox, outer: BoundingBox) -> Bool {
+  outer.x <= inner.x
+    and outer.y <= inner.y
+    and inner.x + inner.width <= outer.x + outer.width
+    and inner.y + inner.height <= outer.y + outer.height
+}
 
 // Reads a drawing's space and height back from where it is in the picture.
 pub fn place_of(tab: BrowserTab, selector: Str) -> (Int, Int) {

@@ -20,16 +20,16 @@
 @keyframes sway { from { rotate: -2deg } to { rotate: 2deg } }
 @keyframes flicker { from { scale: 0.7 0.9 } to { scale: 0.9 1.3 } }
 
-/* The picture is twice as wide as it's high, and leaves room for the cards below it. */
+/* The picture is 1.875 times as wide as it's high, and leaves room for the cards below it. */
 .stage {
   position: relative;
   justify-self: center;
-  width: min(100%, max(200dvh - 34rem, 30rem));
+  width: min(93.75%, max(187.5dvh - 32rem, 28rem));
 }
 
 .premise {
   position: absolute;
-  inset: 25% 14% auto 24%;
+  inset: 30% 14% auto 24%;
   margin: 0;
   font-size: clamp(0.85rem, min(2vw, 2.8dvh), 1.7rem);
   line-height: 1.3;
@@ -65,5 +65,5 @@
 
 @media (width < 46rem), (height < 34rem) {
   .scene { --lettering: 38px; stroke-width: 4; mask-image: none }
-  .stage { width: min(100% + 1.8rem, 130dvh); margin-block: 0.5rem }
+  .stage { width: min(100% + 1.8rem, 122dvh); margin-block: 0.5rem }
 }

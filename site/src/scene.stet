@@ -29,7 +29,7 @@ pub view Scene() {
 view Picture() {
   <svg
     class="chalk scene"
-    viewBox="0 0 {grid.width} {grid.depth}"
+    viewBox="0 {grid.top} {grid.width} {grid.depth}"
     role="img"
     aria-label={words.describe(play.board, play.ending)}
   >

@@ -1,10 +1,13 @@
 // Where spaces and heights are in the picture.
 
 pub const width = 1200
-pub const depth = 600
+pub const depth = 640
 pub const ground = 520
 pub const space_width = 100
 pub const height_step = 39
+
+// This leaves room for the whole balloon at the season's greatest height, which is 10.
+pub const top = -40
 
 pub fn x(space: Int) -> Int { space * space_width }
 
