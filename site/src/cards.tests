@@ -1,5 +1,5 @@
 import test_tabs { css, open_blank_tab, open_tab, wait }
-import ./helpers { fly, held, place_of, status }
+import ./helpers { fly, held, place_of, status, windows }
 
 with test_tabs
 
@@ -66,4 +66,20 @@ test "the cards are in view on a small laptop" {
   tab.resize(1366, 660)
   card = tab.bounding_box("Burn 2")
   expect card.y + card.height < 660.0
+}
+
+test "even with all seven, each of the photographer's cards can be read in every window" {
+  set_time_limit(120s)
+  tab = open_tab("/?wedding=9")
+  fly(tab, [5, 6, 3, 2, 2, 3])
+  tab.hover(css("h1"))
+  tab.press("6")
+  wait(520ms)
+  for (width, height) in windows {
+    tab.resize(width, height)
+    expect held(tab) == "5 6 3 2 2 3 6"
+    (cards, numbers) = (tab.bounding_boxes(css(".held")), tab.bounding_boxes(css(".held b")))
+    expect cards[0].x >= 0.0 and cards[6].x + cards[6].width <= F64(width)
+    for i in 1..7 { expect not cards[i].overlaps(numbers[i - 1]) }
+  }
 }

@@ -48,6 +48,7 @@ test "at the greatest height, the heat and the balloon can be seen in every wind
   (wedding, cards) = each((12, [5, 5, 6]), (18, [5, 5, 6]), (22, [4, 5, 6]))
   tab = open_tab("/?wedding={wedding}")
   fly(tab, cards)
+  tab.hover(css("h1"))
   tab.press("6")
   expect place_of(tab, "#heat-1") == (5, 8) and place_of(tab, "#heat-2") == (6, 10)
   check_in_view(tab, ["+6", "+6"])
