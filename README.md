@@ -20,6 +20,7 @@ Touch empty grass to win. Where SPEC.md is silent, these were decided:
 
 - "Your landing" is where you'd come down if you burned nothing more. It's marked with a cross.
 - The couple, the band and the cake can't go past the cross, meet or pass each other, or stop in the marquee or the lake. When they could pass each other, very few deals could be won.
+- You can only hit something where a drift ends. Someone who is moved under a low basket just as it leaves isn't hit.
 - With no cards left you coast, and the photographer goes on moving.
 - The photographer tries each move against every hand that you might hold, but is impatient, and can slip. Deals and hints don't count on that: they hold even against someone who sees your hand.
 - The deals are fixed, so `?wedding=12` is the same for everyone. A landing counts even if it took hints or undos.
@@ -27,19 +28,33 @@ Touch empty grass to win. Where SPEC.md is silent, these were decided:
 
 ## What's proved
 
-- **Heat arrives on time.** A card does nothing on the first drift, lifts by exactly its number on the second, and is then gone. The list that the page draws has all the heat that's on its way, at the right spaces.
-- **The photographer holds only cards that you've spent,** gives one up for each move, and chooses only moves that are allowed.
-- **A move** takes one piece exactly the card's number closer to the cross, and is allowed just when the rules above say so. Where the cross goes is only tested.
-- **You win** exactly when you touch empty grass, and can't fly on from a space where you're lower than what stands there. Naming what you hit is only tested.
-- **The solver is right** about whether you can land against every reply. So a hint keeps the landing certain, there's a hint whenever such a card exists, and the turn that's blamed for a crash is the last on which landing was certain.
+The page keeps its flight in one `Attempt`, whose claims hold after every event. That includes the middle of a turn, coasting, an undo and a change of wedding.
 
-**Every deal allows a safe landing.** That's checked by the solver each time one is dealt, and a test deals all thirty.
+- **Your hand and your spent cards make up the deal.** A flight begins as its wedding's row says, and each turn follows from the one before by the three steps above. You can burn any card that you hold between turns, until the flight ends, and an undo restores just what was there before the last card.
+- **Heat arrives on time.** A card does nothing on the first drift, lifts by exactly its number on the second, and is then gone. The heat on its way is always just that of the cards burned over this space and the one before.
+- **The forecast is what happens.** The cross is on the first space where you'd reach the ground or the lake, on a bare lawn. Once a turn's card is burned, the path's next two steps come true whatever you burn next, and all of it does if you coast, unless you hit something first. The list of heat has each lot once, at its space, and at the height that you'll have there unless it comes too late.
+- **The photographer holds only cards that you've spent,** gives one up for each move, keeps the others as they were, and makes only moves that are allowed.
+- **The photographer's move depends only on what's face up:** the balloon, the lawn, and the spent and held cards.
+- **A move** takes one piece exactly the card's number closer to the cross, and is allowed just when the rules above say so.
+- **You win** exactly when a drift ends on empty grass. You hit something exactly when a drift ends on its space and below its height, and that's the thing that's named. The lake ends a flight at any height, and a flight that has ended never goes on.
+- **The solver is right** about whether you can land against every reply. So the card that it picks for a hint keeps the landing certain, it finds one whenever one exists, and the turn that it blames for a crash is the last on which landing was certain.
 
-**The photographer can't see your hand,** since `photographer.choose` is given only a `Board`, which has no hand in it.
+The proofs stop at these values, and say nothing of how they're drawn or when the page takes each step. They're about calls that return, so a test plays every possible flight of every wedding to show that the rules never panic.
+
+## What's checked in other ways
+
+**Every deal allows a safe landing.** That's checked at run time, by the solver, each time one is dealt. A test deals all thirty.
+
+**The photographer can't look your hand up.** The deals are fixed, so the season's table would give it away. package.stet makes site/src/rules a restricted folder, and the compiler refuses any code there that imports the table or the page's state, or uses the browser. It can't see a deal that's copied in. For that, a test compares the photographer with a plain version that knows only the deck, on every board that the season can reach.
 
 ## What's only tested
 
-Page tests cover what's drawn and said, previews, touch, keys, undo in the middle of a turn, links and saving. Other tests check that the photographer never passes up a crash on the next drift, and that following the hints wins every wedding. Nothing checks the tunes or how the animations look.
+- **That your cards, the photographer's and all the heat are shown.** Tests take generated steps on the page and on an `Attempt`, and compare the two after each step and each phase of a turn.
+- **That they can be seen.** In six windows, from a small phone to a desktop, tests measure the heat at its highest and lowest, and the photographer's fullest hand. A phone leaves out the words over the heat, so there its space shows when it's due.
+- That every crash has a card to blame, that the photographer never passes up a crash on the next drift, and that following the hints wins every wedding.
+- Where things are drawn and what's said, previews, touch, keys, links and saving.
+
+Nothing checks the tunes or how the animations look.
 
     stet prove --thorough
     stet test --thorough --scripts
@@ -48,10 +63,11 @@ Page tests cover what's drawn and said, previews, touch, keys, undo in the middl
 
 | In site/src | What it has |
 |-|-|
-| flight, lawn, game | The rules |
-| solver, photographer | Perfect play, and the computer's play |
+| rules/flight, lawn, game | The rules |
+| rules/solver, photographer | Perfect play, and the computer's play |
 | season, scout | The deals, and the search that found them |
-| play, logbook, keys, sound | The page's state, and what it saves and hears |
+| attempt | One flight, a phase at a time |
+| play, logbook, keys, sound | The page's state and pace, and what it saves and hears |
 | app, scene, forecast, cards, verdict, photo, slates, words | The views and their sentences |
 | chalk/ | The drawings |
 
