@@ -1,4 +1,4 @@
-import test_tabs { BoundingBox, BrowserTab, css, open_tab, wait }
+import test_tabs { BoundingBox, BrowserTab, css, open_blank_tab, open_tab, wait }
 import ./attempt { Attempt }
 import ./helpers { every_moment, fly, is_inside, place_of, windows }
 import ./season { Wedding }
@@ -85,4 +85,14 @@ fn check_in_view(tab: BrowserTab, amounts: List<Text>) {
       expect amount.height >= 14.0 and not figures.any(it => it.overlaps(amount))
     }
   }
+}
+
+test "on a phone that's on its side, the heat is still in view when a card is tapped" {
+  tab = open_blank_tab()
+  tab.add_touch_screen()
+  tab.visit("/")
+  tab.resize(800, 360)
+  tab.tap("Burn 6")
+  screen = BoundingBox { x: 0.0, y: 0.0, width: 800.0, height: 360.0 }
+  expect is_inside(tab.bounding_box(css(".heat")), screen)
 }
