@@ -1,5 +1,5 @@
-import test_tabs { css, open_tab, wait }
-import ./helpers { fly, held, place_of, status }
+import test_tabs { BoundingBox, css, open_blank_tab, open_tab, wait }
+import ./helpers { fly, held, is_inside, place_of, status }
 
 with test_tabs
 
@@ -92,4 +92,32 @@ test "a hint points to a safe card for one turn, and admits it when there's none
 test "random clicking breaks nothing" {
   set_time_limit(120s)
   open_tab("/").run_random_steps(150)
+}
+
+// The sizes begin at a small phone's, either way up, and lie on both sides of each media query.
+test "the highest heat and both players' cards fit on the screen together, in any window" {
+  set_time_limit(120s)
+  tab = open_blank_tab()
+  if each(true, false) { tab.add_touch_screen() }
+  tab.visit("/?wedding=22")
+  fly(tab, [4, 5, 6])
+  tab.hover(css("h1"))
+  tab.tap("Burn 6")
+
+  var misfits = List<(Int, Int)>()
+  for width in [320, 390, 480, 568, 667, 735, 736, 844, 1366] {
+    for height in [320, 360, 430, 543, 544, 568, 660, 736, 1000] {
+      if max(width, height) < 568 { continue }
+      tab.resize(width, height)
+      boxes = tab.bounding_boxes(css(".heat, .ledge p, .burner, .again, .held"))
+      expect held(tab) == "4 5 6" and boxes.size == 12
+
+      // The page may be scrolled, as long as one position shows everything.
+      top = boxes.min_by(it => it.y)?.y else panic("there are boxes")
+      screen = BoundingBox { x: 0.0, y: top, width: F64(width), height: F64(height) }
+      if not boxes.all(it => is_inside(it, screen)) { misfits.push((width, height)) }
+    }
+  }
+
+  expect misfits == []
 }
