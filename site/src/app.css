@@ -52,3 +52,20 @@ h1 { margin: 0; font-size: clamp(1.7rem, 4vw, 2.4rem); letter-spacing: 0; rotate
   main { align-content: start; font-size: 1rem }
   .duel { grid-template-columns: minmax(0, 1fr) }
 }
+
+/* A phone on its side has no room for the cards under the picture, so they go beside it. */
+@media (orientation: landscape) and ((width < 46rem) or (height < 34rem)) {
+  main {
+    grid-template-columns: minmax(0, 1fr) max(16rem, 36%);
+    align-content: start;
+    column-gap: 1rem;
+    padding-block: 0;
+    font-size: 0.9rem;
+  }
+
+  h1 { font-size: 1.3rem }
+  header, .ledge { grid-column: 1 / -1 }
+  .ledge { margin: 0; border: none }
+  .ledge p { flex-basis: 14rem }
+  .duel { grid-area: 2 / 2; grid-template-columns: minmax(0, 1fr); align-content: start; gap: 1.2rem }
+}

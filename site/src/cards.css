@@ -65,3 +65,11 @@ small { max-width: 21rem; color: var(--dim); font-size: 0.9em; text-align: right
   .hand .cards { justify-content: center; gap: 0.7rem }
   .opponent { grid-template-columns: minmax(0, 1fr) 5.5rem }
 }
+
+@media (orientation: landscape) and ((width < 46rem) or (height < 34rem)) {
+  section { row-gap: 0.4rem; line-height: 1.2 }
+  .hand .cards { gap: 0.6rem }
+  .burner { flex-basis: 3rem }
+  .held { flex-basis: 2.2rem }
+  .opponent { grid-template-columns: minmax(0, 1fr) 3.5rem }
+}

@@ -65,5 +65,11 @@
 
 @media (width < 46rem), (height < 34rem) {
   .scene { --lettering: 38px; stroke-width: 4; mask-image: none }
-  .stage { width: min(100% + 1.8rem, 122dvh); margin-block: 0.5rem }
+  .stage { width: min(100% + 1.8rem, max(187.5dvh - 47rem, 20rem)); margin-block: 0.5rem }
+}
+
+/* Here the cards are beside the picture. */
+@media (orientation: landscape) and ((width < 46rem) or (height < 34rem)) {
+  .stage { align-self: start; width: min(100% + 1rem, 187.5dvh - 11rem); margin-block: 0 }
+  .premise { top: 14% }
 }
