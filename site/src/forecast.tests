@@ -1,6 +1,6 @@
 import test_tabs { BoundingBox, BrowserTab, css, open_blank_tab, open_tab, wait }
 import ./attempt { Attempt }
-import ./helpers { every_moment, fly, is_inside, place_of, windows }
+import ./helpers { every_moment, fly, is_inside, place_of, status, windows }
 import ./season { Wedding }
 
 with test_tabs
@@ -95,4 +95,14 @@ test "on a phone that's on its side, the heat is still in view when a card is ta
   tab.tap("Burn 6")
   screen = BoundingBox { x: 0.0, y: 0.0, width: 800.0, height: 360.0 }
   expect is_inside(tab.bounding_box(css(".heat")), screen)
+}
+
+test "heat that's due after a certain crash is too late" {
+  tab = open_tab("/")
+  fly(tab, [3])
+  tab.hover("Burn 6")
+  expect status(tab) == "Burn 6: too late to lift you. The photographer gets no move this turn."
+  expect tab.texts(css(".heat text")) == ["+3", "next turn", "+6", "too late"]
+  fly(tab, [6])
+  expect status(tab) == "You hit the marquee."
 }
