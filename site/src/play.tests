@@ -91,7 +91,7 @@ fn check_cards(tab: BrowserTab, model: Attempt) {
 fn check_forecast(tab: BrowserTab, shown: Board) {
   balloon = shown.balloon
   for (turns, heat) in [(1, balloon.heat_next_turn), (2, balloon.heat_in_two_turns)] {
-    is_late = balloon.space + turns > balloon.landing()
+    is_late = balloon.space + turns > last_stop(shown.after_drift())
     due: Text = if is_late { "too late" } else if turns == 1 { "next turn" } else { "in 2 turns" }
     labels: List<Text> = if heat == 0 { [] } else { ["+{heat}", due] }
     expect tab.texts(css("#heat-{turns} text")) == labels
@@ -99,6 +99,12 @@ fn check_forecast(tab: BrowserTab, shown: Board) {
 
   aloft = balloon.path().filter(it => not it.is_down())
   expect tab.texts(css(".step")) == aloft.map(it => "{it.height}")
+}
+
+// Where the flight ends if nothing more is burned and nobody moves.
+fn last_stop(take shown: Board) -> Int {
+  while shown.ending() is none { shown = shown.after_drift() }
+  shown.balloon.space
 }
 
 fn play_turns(tab: BrowserTab, edit model: Attempt, cards: [Card]) {

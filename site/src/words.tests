@@ -1,0 +1,27 @@
+import ./attempt { Attempt }
+import ./helpers { every_moment }
+import ./season { Wedding }
+
+fn board_after_this_drift(take attempt: Attempt) -> Board {
+  while attempt.phase != :drifting { attempt.advance() }
+  attempt.advance()
+  attempt.position.board
+}
+
+test "every preview of the season comes true, unless a move that it warns of causes a crash" {
+  set_time_limit(120s)
+  for moment in every_moment(Attempt(each(Wedding.all))).filter(it => it.phase == :burning) {
+    lit = moment.position.board
+    card = lit.spent[lit.spent.size - 1]
+    said = preview(lit, card)
+    next = board_after_this_drift(moment)
+    if next.ending() is none {
+      lifted = next.balloon.after_drift()
+      expect said.starts_with("Burn {card}: height {lifted.height} at space {lifted.space}.")
+    } else if lit.lawn.ending(next.balloon) is none {
+      expect said.starts_with("Burn {card}: height") and said.contains("possible move")
+    } else {
+      expect said.starts_with("Burn {card}: too late to lift you.")
+    }
+  }
+}
