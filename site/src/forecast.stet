@@ -27,7 +27,8 @@ pub view Forecast(board: Board) {
     <text class="caption" y="40">"landing"</text>
   </At>
   for lift in board.balloon.lifts() {
-    <Heat lift={lift} turns={lift.space - board.balloon.space} is_late={lift.space > @landing}/>
+    turns = lift.space - board.balloon.space
+    <Heat lift={lift} turns={turns} is_late={turns == 2 and board.is_last_turn()}/>
   }
 }
 

@@ -24,9 +24,11 @@ pub fn status(board: Board, ending: Ending?) -> Text {
 
 // What would come of a card, given the board with that card burned.
 pub fn preview(board: Board, card: Card) -> Text {
-  effect = match board.balloon.path().get(1) {
-    some(then) => "height {then.height} at space {then.space}"
-    none => "too late to lift you"
+  lifted = board.balloon.after_drift().after_drift()
+  effect = if board.is_last_turn() {
+    "too late to lift you"
+  } else {
+    "height {lifted.height} at space {lifted.space}"
   }
 
   replies = match board.moves().size {
@@ -45,9 +47,11 @@ pub fn advice(safe_card: Card?) -> Text {
 // Everything in the picture that matters, for someone who can't see it.
 pub fn describe(board: Board, ending: Ending?) -> Text {
   (party, balloon) = (board.lawn, board.balloon)
+  is_late = balloon.heat_in_two_turns > 0 and board.is_last_turn()
+  due = if is_late { "too late" } else { "the turn after" }
   "{status(board, ending)} The marquee is on {party.marquee}, the couple on {party.couple}, "
     + "the band on {party.band} and the cake on {party.cake}. "
-    + "Heat on its way: {balloon.heat_next_turn} next turn, and {balloon.heat_in_two_turns} the turn after. "
+    + "Heat on its way: {balloon.heat_next_turn} next turn, and {balloon.heat_in_two_turns} {due}. "
     + "With no more, you would land on {balloon.landing()}."
 }
 

@@ -14,6 +14,8 @@ test "every preview of the season comes true, unless a move that it warns of cau
     lit = moment.position.board
     card = lit.spent[lit.spent.size - 1]
     said = preview(lit, card)
+    expect describe(lit, none).contains("and {card} too late.") == said.contains("too late")
+
     next = board_after_this_drift(moment)
     if next.ending() is none {
       lifted = next.balloon.after_drift()

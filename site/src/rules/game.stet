@@ -96,6 +96,10 @@ pub fn Board.after_drift(self) -> Board {
   Board { ..copy self, balloon: @balloon.after_drift() }
 }
 
+// Whether this turn's drift will end the flight as the lawn stands, so that this turn's card is too
+// late to lift it. The photographer never clears the way.
+pub fn Board.is_last_turn(self) -> Bool { @after_drift().ending() is not none }
+
 // The moves that the photographer could make now.
 pub fn Board.moves(self) -> List<Move> {
   claim every move: Move { result.has(move) == (@after_move(move) is not none) }
