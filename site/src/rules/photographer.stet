@@ -13,13 +13,20 @@ pub fn choose(board: Board) -> Move? {
     board.held.has(move.card) and board.after_move(move) is not none
   }
 
+  // A crash on this drift is never passed up.
+  claim every reply: Move? { not crashes(board, reply) or crashes(board, result) }
+
   moves = board.moves()
   if moves.is_empty() { return none }
 
   hands = possible_hands(board)
   var best: Move? = none
   var best_rank = rank(board, none, hands)
-  for move in moves {
+  for done, move in moves {
+    invariant best_rank.0 == not crashes(board, best)
+    invariant crashes(board, best) or not crashes(board, none)
+    invariant crashes(board, best) or every tried in moves[..done] { not crashes(board, tried) }
+
     move_rank = rank(board, move, hands)
     if move_rank < best_rank { (best, best_rank) = (move, move_rank) }
   }
@@ -27,10 +34,25 @@ pub fn choose(board: Board) -> Move? {
   best
 }
 
+spec fn crashes(board: Board, reply: Move?) -> Bool {
+  moved = if reply is some(move) { board.after_move(move) else board } else { board }
+  moved.lawn.ending(board.balloon.after_drift()) is some(ending) and ending != :grass
+}
+
+// Heat that's called too late never arrives after all.
+pub proof fn a_last_turn_ends_the_flight(position: Game) {
+  require position.board.is_last_turn()
+  claim position.after_reply(choose(position.board)).board.ending() is not none
+
+  prove crashes(position.board, none) or position.board.balloon.after_drift().is_down()
+}
+
 // Lower is better, and nothing beats a crash on this drift. The photographer hates standing still,
 // and only waits if that ruins a quarter more of the hands. Between equal replies, the best puts
 // someone near the landing, ideally the cake.
 fn rank(board: Board, reply: Move?, hands: [List<Card>]) -> (Bool, Int, Int, Int) {
+  claim result.0 == not crashes(board, reply)
+
   next = Game { board, hand: [] }.after_reply(reply).board
   landing = board.balloon.landing()
   escapes = hands.count(hand => solver.can_land(Game { board: next, hand }))
