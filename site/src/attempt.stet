@@ -189,6 +189,38 @@ pub fn Attempt.undo(edit self) -> Bool {
   @go_back_to(@position.board.spent.size - 1)
 }
 
+// The turn whose card threw the landing away. Every deal can be won, so every crash has one.
+pub fn Attempt.blamed_turn(self) -> Int? {
+  claim (result is not none) == (@ending() is some(ending) and ending != :grass)
+  claim if result is some(turn) {
+    0 <= turn < @position.board.spent.size
+      and solver.is_winnable(@earlier[turn])
+      and every later in turn + 1..@earlier.size { not solver.is_winnable(@earlier[later]) }
+  }
+
+  if try @ending() == :grass { return none }
+  turn = solver.last_sure_turn(@earlier) else panic("the deal could be won")
+
+  spec before = @earlier[turn]
+  spec next = @earlier.get(turn + 1) else @position
+  prove not solver.is_winnable(next)
+  prove follows(next, before, :resting)
+  prove not before.hand.is_empty() by { coasting_is_blameless(next, before) }
+  prove before.board.spent.size == turn
+  prove turn < @wedding.hand.size
+  turn
+}
+
+proof fn coasting_is_blameless(next: Game, before: Game) {
+  require follows(next, before, :resting) and solver.is_winnable(before)
+  claim if before.hand.is_empty() { solver.is_winnable(next) }
+
+  if before.hand.is_empty() {
+    solver.coasting_keeps_a_sure_landing(before, photographer.choose(before.board))
+    prove next == before.after_reply(photographer.choose(before.board))
+  }
+}
+
 // The page never announces an ending and then flies on.
 pub fn an_ending_is_final(edit attempt: Attempt, card: Card) -> Bool {
   claim result

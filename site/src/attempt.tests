@@ -41,7 +41,7 @@ test "every possible flight ends, and each crash has a card to blame" {
   flights = every_moment(Attempt(each(Wedding.all))).filter(it => it.ending() is not none)
   expect flights.any(it => it.ending() == :grass)
   for flight in flights.filter(it => it.ending() != :grass) {
-    turn = solver.last_sure_turn(flight.earlier) else panic("the deal could be won")
+    turn = flight.blamed_turn() else panic("it crashed")
     var retry = copy flight
     expect retry.go_back_to(turn)
     blamed = flight.position.board.spent[turn]

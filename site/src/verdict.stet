@@ -1,6 +1,5 @@
 // What takes the place of the hand once a flight is over.
 import rules/lawn { Ending }
-import rules/solver
 import ./logbook
 import ./play
 import ./season { Wedding }
@@ -11,7 +10,7 @@ pub view Verdict(ending: Ending) {
     <h2 class={if ending == :grass { "green" } else { "white" }}>
       {words.story(ending)}
     </h2>
-    if ending == :grass { <Victory/> } else { <Inquest/> }
+    if play.blamed_turn is some(turn) { <Inquest turn={turn}/> } else { <Victory/> }
   </section>
 }
 
@@ -33,10 +32,8 @@ view Victory() {
   </div>
 }
 
-// Every deal can be won, so every crash has a turn on which that was thrown away.
-view Inquest() {
-  turn = solver.last_sure_turn(play.earlier) else return
-  card = play.board.spent.get(turn) else return
+view Inquest(turn: Int) {
+  card = play.board.spent[turn]
 
   <p>"You had a sure landing until you burned the {card} on turn {turn + 1}."</p>
   <div class="row">
