@@ -28,3 +28,13 @@ test "the party moves before the balloon drifts" {
   wait(700ms)
   expect place_of(tab, "#balloon") == (2, 4)
 }
+
+test "the description warns of the lake, and forecasts nothing once the balloon is in it" {
+  tab = open_tab("/?wedding=6")
+  fly(tab, [5, 2, 4, 5, 6, 2])
+  tab.click("Burn 6")
+  expect tab.name_of(css(".scene")).ends_with("With no more, you would land in the lake.")
+  wait(10s)
+  expect tab.name_of(css(".scene"))
+    == "You're in the lake. The marquee is on 3, the couple on 4, the band on 6 and the cake on 9."
+}
