@@ -27,3 +27,15 @@ test "every preview of the season comes true, unless a move that it warns of cau
     }
   }
 }
+
+test "at every moment, the description names the cross's place, or has no forecast if it's over" {
+  set_time_limit(120s)
+  for moment in every_moment(Attempt(each(Wedding.all))) {
+    said = describe(moment.position.board, moment.ending())
+    cross = moment.position.board.balloon.landing()
+    is_flying = moment.ending() is none
+    expect said.contains("Heat on its way") == is_flying
+    expect said.ends_with("land on {cross}.") == (is_flying and cross <= 10)
+    expect said.ends_with("land in the lake.") == (is_flying and cross > 10)
+  }
+}
