@@ -46,13 +46,19 @@ pub fn advice(safe_card: Card?) -> Text {
 
 // Everything in the picture that matters, for someone who can't see it.
 pub fn describe(board: Board, ending: Ending?) -> Text {
-  (party, balloon) = (board.lawn, board.balloon)
+  party = board.lawn
+  now = "{status(board, ending)} The marquee is on {party.marquee}, the couple on {party.couple}, "
+    + "the band on {party.band} and the cake on {party.cake}."
+  if ending is none { "{now} {forecast(board)}" } else { now }
+}
+
+fn forecast(board: Board) -> Text {
+  balloon = board.balloon
   is_late = balloon.heat_in_two_turns > 0 and board.is_last_turn()
   due = if is_late { "too late" } else { "the turn after" }
-  "{status(board, ending)} The marquee is on {party.marquee}, the couple on {party.couple}, "
-    + "the band on {party.band} and the cake on {party.cake}. "
-    + "Heat on its way: {balloon.heat_next_turn} next turn, and {balloon.heat_in_two_turns} {due}. "
-    + "With no more, you would land on {balloon.landing()}."
+  place = if balloon.landing() == flight.lake { "in the lake" } else { "on {balloon.landing()}" }
+  "Heat on its way: {balloon.heat_next_turn} next turn, and {balloon.heat_in_two_turns} {due}. "
+    + "With no more, you would land {place}."
 }
 
 // What the photographer calls out.
