@@ -34,11 +34,11 @@ view Pile(card: Card) {
     aria-label="Burn {card}"
     aria-description="{@left} left"
     aria-disabled={not play.can_burn(card)}
-    on.pointermove={if not event.touch { play.consider(card) }}
-    on.pointerleave={if not event.touch { play.put_back(card) }}
+    on.pointermove={if can_hover(event) { play.consider(card) }}
+    on.pointerleave={if can_hover(event) { play.put_back(card) }}
     on.focus={play.consider(card)}
     on.blur={play.put_back(card)}
-    on.pointerdown={@is_first_tap = event.touch and play.previewed != card}
+    on.pointerdown={@is_first_tap = not can_hover(event) and play.previewed != card}
     on.click={
       if @is_first_tap and event.click_count > 0 { play.consider(card) } else { play.burn(card) }
     }
@@ -48,6 +48,8 @@ view Pile(card: Card) {
     if @is_first_tap and play.previewed == card { <span class="again">"tap again"</span> }
   </button>
 }
+
+fn can_hover(pointer: PointerEvent) -> Bool { not pointer.touch }
 
 pub view Opponent() {
   <section class="opponent" aria-label="The photographer">

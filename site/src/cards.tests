@@ -46,6 +46,13 @@ test "a finger's first tap previews a card, and its second burns it" {
   expect held(tab) == "6"
 }
 
+// A test's tab has no stylus to tap with.
+test "a stylus taps twice as a finger does, and only a mouse burns with one click" {
+  expect not can_hover(PointerEvent { pen: true })
+  expect not can_hover(PointerEvent { touch: true })
+  expect can_hover(PointerEvent {})
+}
+
 test "the page fits narrow screens, and a preview doesn't move the cards" {
   tab = open_tab("/")
   tab.resize(each(340, 800), 700)
