@@ -22,7 +22,7 @@ pub view Hand() {
 view Pile(card: Card) {
   live left = play.position.hand.count(it => it == card)
 
-  // A finger can't hover, so its first tap previews the card and its second burns it.
+  // If the pointer can't hover, its first tap previews the card and its second burns it.
   var is_first_tap = false
 
   <button
@@ -49,7 +49,8 @@ view Pile(card: Card) {
   </button>
 }
 
-fn can_hover(pointer: PointerEvent) -> Bool { not pointer.touch }
+// Many screens sense a stylus only once it touches them.
+fn can_hover(pointer: PointerEvent) -> Bool { not pointer.touch and not pointer.pen }
 
 pub view Opponent() {
   <section class="opponent" aria-label="The photographer">
