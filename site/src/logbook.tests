@@ -55,3 +55,34 @@ test "the next wedding is a later one, even if an earlier one was skipped" {
   tab.click("Next wedding")
   expect tab.address() == "/?wedding=4"
 }
+
+test "two tabs that fly at the same time keep both landings" {
+  (first, second) = (open_tab("/?wedding=1"), open_tab("/?wedding=3"))
+  while [first, second].any(tab => not tab.is_visible("Next wedding")) {
+    for tab in [first, second] {
+      if tab.is_visible("Next wedding") { continue }
+      tab.click("Hint")
+      tab.click(css(".hinted"))
+    }
+
+    wait(6s)
+  }
+
+  for tab in [first, second, open_tab("/")] {
+    tab.click(css("#diary"))
+    expect tab.count(css(".landed")) == 2
+    expect tab.count(css("#wedding-1.landed, #wedding-3.landed")) == 2
+  }
+}
+
+test "a landing that can't be saved says so, and is saved with the next flight" {
+  tab = open_tab("/")
+  tab.set_storage_full(true)
+  fly(tab, winning_cards)
+  expect tab.is_visible("Your changes couldn't be saved on this device.")
+  tab.set_storage_full(false)
+  tab.press("r")
+  fly(tab, [2, 4])
+  tab.reload()
+  expect tab.is_visible("(Priya & Sam)") and tab.is_visible("Album 2/6")
+}
