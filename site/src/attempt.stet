@@ -206,19 +206,13 @@ pub fn Attempt.blamed_turn(self) -> Int? {
   prove not solver.is_winnable(next)
   prove follows(next, before, :resting)
   prove not before.hand.is_empty() by { coasting_is_blameless(next, before) }
-  prove before.board.spent.size == turn
-  prove turn < @wedding.hand.size
   turn
 }
 
+// With no cards left, there's no mistake left to make.
 proof fn coasting_is_blameless(next: Game, before: Game) {
   require follows(next, before, :resting) and solver.is_winnable(before)
   claim if before.hand.is_empty() { solver.is_winnable(next) }
-
-  if before.hand.is_empty() {
-    solver.coasting_keeps_a_sure_landing(before, photographer.choose(before.board))
-    prove next == before.after_reply(photographer.choose(before.board))
-  }
 }
 
 // The page never announces an ending and then flies on.

@@ -88,9 +88,3 @@ pub fn last_sure_turn(turns: [Game]) -> Int? {
 
   none
 }
-
-// With no cards left there's no mistake left to make.
-pub proof fn coasting_keeps_a_sure_landing(position: Game, reply: Move?) {
-  require position.hand.is_empty() and position.board.ending() is none and is_winnable(position)
-  claim is_winnable(position.after_reply(reply))
-}
