@@ -4,7 +4,7 @@ Land a sinking balloon in a card duel with a wedding photographer, who uses the 
 
     stet run    # serves it at http://127.0.0.1:8080
 
-Point at a card to see where it would take you and which moves it would hand over, and click to burn it. On a touch screen, tap once to look and again to burn. The keys are 1 to 6, H for a hint, U to undo and R to restart. After a crash, the page names the card that threw the landing away.
+Point at a card to see where it would take you and which moves it would hand over, and click to burn it. With a finger or a stylus, tap once to look and again to burn. The keys are 1 to 6, H for a hint, U to undo and R to restart. After a crash, the page names the card that threw the landing away.
 
 It's written in Stet, whose pages are experimental. This one has been tried only in Chromium.
 
@@ -18,7 +18,7 @@ You hold seven cards, from a deck with two each of 1 to 6. The lawn has ten spac
 
 Touch empty grass to win. Where SPEC.md is silent, these were decided:
 
-- "Your landing" is where you'd come down if you burned nothing more. It's marked with a cross.
+- "Your landing" is where you'd come down if you burned nothing more and hit nothing on the way. It's marked with a cross.
 - The couple, the band and the cake can't go past the cross, meet or pass each other, or stop in the marquee or the lake. When they could pass each other, very few deals could be won.
 - You can only hit something where a drift ends. Someone who is moved under a low basket just as it leaves isn't hit.
 - With no cards left you coast, and the photographer goes on moving.
@@ -32,14 +32,15 @@ The page keeps its flight in one `Attempt`, whose claims hold after every event.
 
 - **Your hand and your spent cards make up the deal.** A flight begins as its wedding's row says, and each turn follows from the one before by the three steps above. You can burn any card that you hold between turns, until the flight ends, and an undo restores just what was there before the last card.
 - **Heat arrives on time.** A card does nothing on the first drift, lifts by exactly its number on the second, and is then gone. The heat on its way is always just that of the cards burned over this space and the one before.
-- **The forecast is what happens.** The cross is on the first space where you'd reach the ground or the lake, on a bare lawn. Once a turn's card is burned, the path's next two steps come true whatever you burn next, and all of it does if you coast, unless you hit something first. The list of heat has each lot once, at its space, and at the height that you'll have there unless it comes too late.
-- **The photographer holds only cards that you've spent,** gives one up for each move, keeps the others as they were, and makes only moves that are allowed.
+- **The forecast is what happens.** The cross is on the first space where you'd reach the ground or the lake, on a bare lawn. Once a turn's card is burned, the path's next two steps come true whatever you burn next, and all of it does if you coast, unless you hit something first. The list of heat has each lot once, at its space, and at the height that you'll have there unless it comes too late. If the next drift would end the flight as the lawn stands, it does, whichever reply the photographer picks.
+- **The photographer holds only cards that you've spent,** gives one up for each move, keeps the others as they were, makes only moves that are allowed, and never passes up a crash on the next drift.
 - **The photographer's move depends only on what's face up:** the balloon, the lawn, and the spent and held cards.
 - **A move** takes one piece exactly the card's number closer to the cross, and is allowed just when the rules above say so.
 - **You win** exactly when a drift ends on empty grass. You hit something exactly when a drift ends on its space and below its height, and that's the thing that's named. The lake ends a flight at any height, and a flight that has ended never goes on.
-- **The solver is right** about whether you can land against every reply. So the card that it picks for a hint keeps the landing certain, it finds one whenever one exists, and the turn that it blames for a crash is the last on which landing was certain.
+- **The solver is right** about whether you can land against every reply. So the card that it picks for a hint keeps the landing certain, and it finds one whenever one exists.
+- **Every crash has a turn to blame,** and no landing has. It's the last on which landing was certain, and you burned a card on it.
 
-The proofs stop at these values, and say nothing of how they're drawn or when the page takes each step. They're about calls that return, so a test plays every possible flight of every wedding to show that the rules never panic.
+The proofs stop at these values, and say nothing of how they're drawn or when the page takes each step. They take the lawn's length, the sinking and the heights to clear from the code, so only tests fix those numbers. They're about calls that return, so a test plays every possible flight of every wedding to show that the rules never panic.
 
 ## What's checked in other ways
 
@@ -50,9 +51,10 @@ The proofs stop at these values, and say nothing of how they're drawn or when th
 ## What's only tested
 
 - **That your cards, the photographer's and all the heat are shown.** Tests take generated steps on the page and on an `Attempt`, and compare the two after each step and each phase of a turn.
-- **That they can be seen.** In six windows, from a small phone to a desktop, tests measure the heat at its highest and lowest, and the photographer's fullest hand. A phone leaves out the words over the heat, so there its space shows when it's due.
-- That every crash has a card to blame, that the photographer never passes up a crash on the next drift, and that following the hints wins every wedding.
-- Where things are drawn and what's said, previews, touch, keys, links and saving.
+- **That they can be seen.** In six windows, from a small phone to a desktop, tests measure the heat at its highest and lowest, and the photographer's fullest hand. In 66 sizes, another checks that the highest heat and both players' cards fit on the screen together, though the heading may have to be scrolled away. A phone leaves out the words over the heat, so there its space shows when it's due, and it's dimmed if it's too late.
+- **That a card's preview comes true,** including whether its heat is too late. A test plays out every burn of the season.
+- That the card which is named after a crash was an unsafe one, and that following the hints wins every wedding.
+- Where things are drawn and what else is said, touch, keys, links and saving. The tests can't tap with a stylus, so they only check that it's counted as a finger.
 
 Nothing checks the tunes or how the animations look.
 
