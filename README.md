@@ -8,6 +8,11 @@ Point at a card to see where it would take you and which moves it would hand ove
 
 It's written in Stet, whose pages are experimental. This one has been tried only in Chromium.
 
+## Questions for the owner
+
+- **Is someone hit who steps under a low basket as it leaves?** Today they aren't, though the basket is drawn over them for a moment. It could be a crash, or a move that isn't allowed. All thirty deals can be won either way.
+- **May the party pass each other, or go past your landing?** SPEC.md doesn't forbid it, and the page does. Passing would make 26 of the deals unwinnable, and going past the landing 24, so either needs new deals.
+
 ## The rules
 
 You hold seven cards, from a deck with two each of 1 to 6. The lawn has ten spaces, and then the lake. On each turn:
