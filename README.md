@@ -1,17 +1,12 @@
 # Anywhere but the Cake
 
-Land a sinking balloon in a card duel with a wedding photographer, who uses the cards that you spend to move the party underneath you. It's a web page drawn in chalk, with thirty weddings to land at and five catastrophes to collect.
+Land a sinking balloon in a card duel with a wedding photographer, who uses the cards that you spend to move the party underneath you. It's a web page drawn in chalk, with fifty weddings in two seasons to land at and five catastrophes to collect.
 
     stet run    # serves it at http://127.0.0.1:8080
 
-Point at a card to see where it would take you and which moves it would hand over, and click to burn it. With a finger or a stylus, tap once to look and again to burn. The keys are 1 to 6, H for a hint, U to undo and R to restart. After a crash, the page names the card that threw the landing away.
+Point at a card to see where it would take you and which moves it would hand over, and click to burn it. With a finger or a stylus, tap once to look and again to burn. The keys are 1 to 6, H for a hint, U to undo and R to restart. After a crash, the page names the card that threw the landing away. If the photographer answered it by spending that same number, the page also says who moved, from where and to where.
 
 It's written in Stet, whose pages are experimental. This one has been tried only in Chromium.
-
-## Questions for the owner
-
-- **Is someone hit who steps under a low basket as it leaves?** Today they aren't, though the basket is drawn over them for a moment. It could be a crash, or a move that isn't allowed. All thirty deals can be won either way.
-- **May the party pass each other, or go past your landing?** SPEC.md doesn't forbid it, and the page does. Passing would make 26 of the deals unwinnable, and going past the landing 24, so either needs new deals.
 
 ## The rules
 
@@ -21,14 +16,25 @@ You hold seven cards, from a deck with two each of 1 to 6. The lawn has ten spac
 2. The photographer gets that card, and may spend one card to move the couple, the band or the cake exactly that far toward your landing.
 3. You drift 1 space and sink 4. It takes a height of 4 to clear the marquee, and 2 to clear the others.
 
-Touch empty grass to win. Where SPEC.md is silent, these were decided:
+Touch empty grass to win.
 
-- "Your landing" is where you'd come down if you burned nothing more and hit nothing on the way. It's marked with a cross.
-- The couple, the band and the cake can't go past the cross, meet or pass each other, or stop in the marquee or the lake. When they could pass each other, very few deals could be won.
-- You can only hit something where a drift ends. Someone who is moved under a low basket just as it leaves isn't hit.
+Weddings 1 to 30 are the first season, and 31 to 50 the second, which is open from the start. Two rules differ there, and the page states them before the first burn:
+
+- **The party runs.** The couple, the band and the cake may pass each other.
+- **The photographer has two hands.** A third card makes them drop the oldest at once, before they reply. It's gone for good, but still counts as seen. Coasting drops nothing. Their cards are shown oldest first, and a preview marks and names the one that would drop.
+
+Each deal of the second season has a *trap*. That's a turn, reached by safe cards against the page's photographer, on which a 5 or 6 is unsafe, though every reply that doesn't spend that number would leave landing certain.
+
+Where SPEC.md is silent, these were decided:
+
+- "Your landing" is where you'd come down if you burned nothing more and hit nothing on the way. It's marked with a cross, which becomes a warning sign on anything but empty grass.
+- If, as the lawn stands, a card's next two drifts end in a crash, its preview says what you'd hit first. The lake counts as a crash. Heat that would come too late is struck out.
+- The couple, the band and the cake can't go past the cross, or stop on each other, in the marquee or in the lake. In the first season, they can't pass each other either.
+- You can only hit something where a drift ends. Someone who is moved under a low basket just as it leaves ducks, and isn't hit.
 - With no cards left you coast, and the photographer goes on moving.
 - The photographer tries each move against every hand that you might hold, but is impatient, and can slip. Deals and hints don't count on that: they hold even against someone who sees your hand.
 - The deals are fixed, so `?wedding=12` is the same for everyone. A landing counts even if it took hints or undos.
+- Each season has its own count of landings. "Next wedding" is the next that still needs a landing, in either season.
 - The browser keeps your landings, your album and the sound switch, but not a flight in progress.
 
 ## What's proved
