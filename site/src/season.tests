@@ -1,3 +1,5 @@
+import codec
+import sha256 { Sha256 }
 import rules/game { Move, deck }
 import rules/photographer
 import ./attempt { Attempt }
@@ -97,4 +99,24 @@ fn hands_left_by(spent: [Card]) -> List<List<Card>> {
   }
 
   hands
+}
+
+// The digest was taken before there was a second season.
+test "the first season keeps its deals, its rules and the photographer's replies" {
+  set_time_limit(120s)
+  var digest = Sha256()
+  for wedding in Wedding.all[..30] {
+    for moment in every_moment(Attempt(wedding)) { digest.add(as_line(moment.position)) }
+  }
+
+  expect codec.hex(digest.digest())
+    == "b1dc6f8b64c7064450ac7a710f2f829b5f8f0bb6dfee5e96e1e4118851ac3cd8"
+}
+
+fn as_line(position: Game) -> Text {
+  (board, party) = (position.board, position.board.lawn)
+  piles = [position.hand, board.spent, board.held].map(pile => pile.map(it => "{it}").join(""))
+  moves = board.moves().map(it => "{it.piece.name} {it.card}")
+  "{board.balloon.space} {board.balloon.height} {party.marquee} {party.couple} {party.band} "
+    + "{party.cake} {piles.join("/")} {moves.join(",")}\n"
 }
