@@ -36,7 +36,7 @@ fn propose(edit rng: Rng) -> Game {
   spaces = rng.sample(List.filled_by(last_space - 1, i => i + 2).filter(it => it != marquee), 3)
   party = Lawn { marquee, couple: spaces[0], band: spaces[1], cake: spaces[2] }
   balloon = Flight { space: 1, height: sink + 1 + rng.below(highest_start - sink) }
-  Game { board: Board(balloon, party), hand: rng.sample(deck, hand_size).sorted() }
+  Game { board: Board(:first, balloon, party), hand: rng.sample(deck, hand_size).sorted() }
 }
 
 // The pilot has to clear the marquee and do better than just burning everything and coasting. The

@@ -66,7 +66,7 @@ pub fn Wedding.deal(self) -> Game {
   claim result.board.spent.is_empty() and result.board.held.is_empty()
 
   party = Lawn { marquee: @marquee, couple: @couple, band: @band, cake: @cake }
-  dealt = Game { board: Board(Flight { space: 1, height: @height }, party), hand: @hand }
+  dealt = Game { board: Board(:first, Flight { space: 1, height: @height }, party), hand: @hand }
   if not solver.can_land(dealt) { panic("every deal has to allow a safe landing") }
   dealt
 }

@@ -8,10 +8,14 @@ import ./lawn { Ending, Lawn, Piece }
 pub const deck: List<Card> = [1, 1, 2, 2, 3, 3, 4, 4, 5, 5, 6, 6]
 pub const hand_size = 7
 
+// In the second season, the party runs.
+pub type Season = first | second
+
 pub data Move { piece: Piece, card: Card }
 
 // Everything that's face up, and so all that the photographer is ever shown.
 pub type Board {
+  pub readonly season: Season,
   pub readonly balloon: Flight,
   pub readonly lawn: Lawn,
   pub readonly spent: List<Card> = [],
@@ -24,11 +28,11 @@ pub type Board {
 
 pub data Game { board: Board, hand: List<Card> }
 
-pub fn Board.new(balloon: Flight, lawn: Lawn) -> Board {
-  claim result.balloon == balloon and result.lawn == lawn
+pub fn Board.new(season: Season, balloon: Flight, lawn: Lawn) -> Board {
+  claim result.season == season and result.balloon == balloon and result.lawn == lawn
   claim result.spent.is_empty() and result.held.is_empty()
 
-  Board { balloon, lawn }
+  Board { season, balloon, lawn }
 }
 
 pub fn Board.ending(self) -> Ending? { @lawn.ending(@balloon) }
@@ -41,6 +45,7 @@ pub fn Game.after_burn(self, card: Card) -> Game {
       and result.board.spent == @board.spent + [card]
       and result.board.held == @board.held + [card]
       and result.board.lawn == @board.lawn
+      and result.board.season == @board.season
   } else {
     identical(result, self)
   }
@@ -54,6 +59,7 @@ pub fn Game.after_burn(self, card: Card) -> Game {
   var hand = @hand
   _ = hand.remove(position)
   board = Board {
+    season: @board.season,
     balloon: @board.balloon.after_burn(card),
     lawn: @board.lawn,
     spent: @board.spent + [card],
@@ -65,10 +71,11 @@ pub fn Game.after_burn(self, card: Card) -> Game {
 
 // The second step, if the photographer wants it. This is none for a move that isn't allowed.
 pub fn Board.after_move(self, move: Move) -> Board? {
-  spec moved = @lawn.after_move(move.piece, move.card, @balloon.landing())
+  spec moved = @lawn.after_move(move.piece, move.card, @balloon.landing(), runs: @season == :second)
   claim (result is not none) == (@held.has(move.card) and moved is not none)
   claim if result is some(next) {
     next.lawn == moved
+      and next.season == @season
       and next.balloon == @balloon
       and next.spent == @spent
       and next.held.size == @held.size - 1
@@ -82,15 +89,15 @@ pub fn Board.after_move(self, move: Move) -> Board? {
   }
 
   position = try @held.find(move.card)
-  lawn = try @lawn.after_move(move.piece, move.card, @balloon.landing())
+  lawn = try @lawn.after_move(move.piece, move.card, @balloon.landing(), runs: @season == :second)
   var held = copy @held
   _ = held.remove(position)
-  Board { balloon: @balloon, lawn, spent: copy @spent, held }
+  Board { season: @season, balloon: @balloon, lawn, spent: copy @spent, held }
 }
 
 // The third step.
 pub fn Board.after_drift(self) -> Board {
-  claim result.balloon == @balloon.after_drift()
+  claim result.balloon == @balloon.after_drift() and result.season == @season
   claim result.lawn == @lawn and result.spent == @spent and result.held == @held
 
   Board { ..copy self, balloon: @balloon.after_drift() }

@@ -1,7 +1,7 @@
 const wedding = Lawn { couple: 2, marquee: 3, cake: 8, band: 10 }
 
-fn start() -> Game {
-  Game { board: Board(Flight { space: 1, height: 9 }, wedding), hand: [2, 3, 3] }
+fn start(season: Season = :first) -> Game {
+  Game { board: Board(season, Flight { space: 1, height: 9 }, wedding), hand: [2, 3, 3] }
 }
 
 test "one copy of a burned card goes to the photographer" {
@@ -27,4 +27,10 @@ test "a move leaves the photographer's other cards as they were" {
   board = start().after_burn(3).after_burn(2).after_burn(3).board
   expect board.after_move(Move { piece: :cake, card: 3 })?.held == [2, 3]
   expect board.after_move(Move { piece: :cake, card: 2 })?.held == [3, 3]
+}
+
+test "the party runs only in the second season" {
+  past_the_cake = Move { piece: :band, card: 3 }
+  expect not start().after_burn(3).board.moves().has(past_the_cake)
+  expect start(season: :second).after_burn(3).board.moves().has(past_the_cake)
 }

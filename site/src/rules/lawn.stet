@@ -30,13 +30,21 @@ pub fn Lawn.space_of(self, piece: Piece) -> Space {
   }
 }
 
-// Moves a piece toward the landing. This is none if the piece would go past the landing, meet
-// another piece on the way, or stop inside the marquee, though it may walk through that.
-pub fn Lawn.after_move(self, piece: Piece, card: Card, landing: Place) -> Lawn? {
+// Moves a piece toward the landing. This is none if the piece would go past the landing, or stop on
+// anything but empty grass. It may go through the marquee, but passes another piece only if it
+// runs.
+pub fn Lawn.after_move(
+  self,
+  piece: Piece,
+  card: Card,
+  landing: Place,
+  runs: Bool = false,
+) -> Lawn? {
   spec start = @space_of(piece)
   spec goal = if start < landing { start + card } else { start - card }
   spec is_clear = every other: Piece {
-    other == piece or not (min(start, goal) <= @space_of(other) <= max(start, goal))
+    is_passed = min(start, goal) < @space_of(other) < max(start, goal)
+    @space_of(other) != goal and (runs or not is_passed)
   }
 
   claim (result is not none)
@@ -48,7 +56,7 @@ pub fn Lawn.after_move(self, piece: Piece, card: Card, landing: Place) -> Lawn? 
       and every other: Piece { other == piece or moved.space_of(other) == @space_of(other) }
   }
 
-  claim if result is some(moved) {
+  claim if not runs and result is some(moved) {
     every a: Piece {
       every b: Piece {
         (moved.space_of(a) < moved.space_of(b)) == (@space_of(a) < @space_of(b))
@@ -59,7 +67,7 @@ pub fn Lawn.after_move(self, piece: Piece, card: Card, landing: Place) -> Lawn? 
   from = @space_of(piece)
   if card > (landing - from).abs() { return none }
   to = try Space.of(if landing > from { from + card } else { from - card })
-  if to == @marquee or @is_blocked(from, to) { return none }
+  if to == @marquee or @is_blocked(from, to, runs) { return none }
 
   match piece {
     :couple => Lawn { ..self, couple: to }
@@ -68,8 +76,9 @@ pub fn Lawn.after_move(self, piece: Piece, card: Card, landing: Place) -> Lawn? 
   }
 }
 
-fn Lawn.is_blocked(self, from: Space, to: Space) -> Bool {
-  [@couple, @band, @cake].any(space => from < space <= to or to <= space < from)
+fn Lawn.is_blocked(self, from: Space, to: Space, runs: Bool) -> Bool {
+  party = [@couple, @band, @cake]
+  if runs { party.has(to) } else { party.any(space => from < space <= to or to <= space < from) }
 }
 
 // What the balloon has touched, or none while it's still flying.

@@ -37,3 +37,15 @@ test "a basket that's level with the top of something is a near miss" {
   expect lawn.near_miss(over(4, 4)) == :marquee
   expect [over(7, 3), over(7, 1), over(8, 1)].all(it => lawn.near_miss(it) is none)
 }
+
+test "a piece that runs may pass the others, either way" {
+  expect lawn.after_move(:band, 4, 5, runs: true) == Lawn { ..lawn, band: 6 }
+  expect lawn.after_move(:couple, 6, 8, runs: true) == Lawn { ..lawn, couple: 8 }
+}
+
+test "a piece that runs still doesn't pass the landing, or stop on anything but empty grass" {
+  expect lawn.after_move(:band, 5, 6, runs: true) is none
+  expect lawn.after_move(:band, 3, 5, runs: true) is none
+  expect lawn.after_move(:band, 6, 3, runs: true) is none
+  expect lawn.after_move(:cake, 4, lake, runs: true) is none
+}

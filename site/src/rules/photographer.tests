@@ -2,7 +2,7 @@ import ./flight { Flight }
 import ./lawn { Lawn }
 
 fn burned(balloon: Flight, party: Lawn, card: Card) -> Board {
-  Game { board: Board(balloon, party), hand: [card] }.after_burn(card).board
+  Game { board: Board(:first, balloon, party), hand: [card] }.after_burn(card).board
 }
 
 test "the photographer takes the move that wins" {
