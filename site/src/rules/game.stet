@@ -8,8 +8,10 @@ import ./lawn { Ending, Lawn, Piece }
 pub const deck: List<Card> = [1, 1, 2, 2, 3, 3, 4, 4, 5, 5, 6, 6]
 pub const hand_size = 7
 
-// In the second season, the party runs.
+// In the second season the party runs, and the photographer can hold only one card in each hand.
 pub type Season = first | second
+
+const photographer_hands = 2
 
 pub data Move { piece: Piece, card: Card }
 
@@ -19,12 +21,16 @@ pub type Board {
   pub readonly balloon: Flight,
   pub readonly lawn: Lawn,
   pub readonly spent: List<Card> = [],
+
+  // The oldest comes first.
   pub readonly held: List<Card> = [],
 }
   // The photographer holds only cards that the pilot has spent.
   claim every card: Card {
     @held.count(it => it == card) <= @spent.count(it => it == card)
   }
+
+  claim if @season == :second { @held.size <= 2 }
 
 pub data Game { board: Board, hand: List<Card> }
 
@@ -37,13 +43,21 @@ pub fn Board.new(season: Season, balloon: Flight, lawn: Lawn) -> Board {
 
 pub fn Board.ending(self) -> Ending? { @lawn.ending(@balloon) }
 
+// The card that the photographer would drop on being handed another.
+pub fn Board.next_drop(self) -> Card? {
+  claim result == if @season == :second and @held.size == 2 { some(@held[0]) } else { none }
+
+  if @season == :second and @held.size == photographer_hands { @held[0] } else { none }
+}
+
 // The first step. The card goes from the pilot's hand to the photographer, and its heat sets off.
 // Nothing happens if there's no such card in the hand.
 pub fn Game.after_burn(self, card: Card) -> Game {
+  spec kept = if @board.next_drop() is none { @board.held[..] } else { @board.held[1..] }
   claim if @hand.has(card) {
     result.board.balloon == @board.balloon.after_burn(card)
       and result.board.spent == @board.spent + [card]
-      and result.board.held == @board.held + [card]
+      and result.board.held == kept + [card]
       and result.board.lawn == @board.lawn
       and result.board.season == @board.season
   } else {
@@ -58,12 +72,13 @@ pub fn Game.after_burn(self, card: Card) -> Game {
   position = @hand.find(card) else return self
   var hand = @hand
   _ = hand.remove(position)
+  dropped = if @board.next_drop() is none { 0 } else { 1 }
   board = Board {
     season: @board.season,
     balloon: @board.balloon.after_burn(card),
     lawn: @board.lawn,
     spent: @board.spent + [card],
-    held: @board.held + [card],
+    held: @board.held[dropped..] + [card],
   }
 
   Game { board, hand }

@@ -34,3 +34,20 @@ test "the party runs only in the second season" {
   expect not start().after_burn(3).board.moves().has(past_the_cake)
   expect start(season: :second).after_burn(3).board.moves().has(past_the_cake)
 }
+
+test "a third card drops the oldest in the second season, and nothing in the first" {
+  (season, held) = each((Season.first, [2, 3, 3][..]), (Season.second, [3, 3][..]))
+  board = start(season: season).after_burn(2).after_burn(3).after_burn(3).board
+  expect board.held == held and board.spent == [2, 3, 3]
+  expect board.moves().any(it => it.card == 2) == (season == :first)
+}
+
+test "of two equal cards, only the older is dropped" {
+  expect start(season: :second).after_burn(3).after_burn(2).after_burn(3).board.held == [2, 3]
+}
+
+test "a card that's used frees a hand, and a drift drops nothing" {
+  full = start(season: :second).after_burn(2).after_burn(3)
+  expect full.after_reply(none).board.held == [2, 3]
+  expect full.after_reply(Move { piece: :cake, card: 3 }).after_burn(3).board.held == [2, 3]
+}

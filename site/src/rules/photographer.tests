@@ -23,3 +23,11 @@ test "the photographer waits when no card fits" {
     burned(Flight { space: 5, height: 3 }, Lawn { band: 1, couple: 2, marquee: 4, cake: 9 }, 6)
   expect choose(board) is none
 }
+
+test "a dropped card still counts as seen" {
+  party = Lawn { band: 1, couple: 2, marquee: 4, cake: 9 }
+  dealt = Game { board: Board(:second, Flight { space: 1, height: 9 }, party), hand: [4, 5, 6, 6] }
+  board = dealt.after_burn(6).after_burn(6).after_burn(4).after_burn(5).board
+  hands = possible_hands(board)
+  expect board.held == [4, 5] and hands.has([3, 4, 5]) and not hands.any(it => it.has(6))
+}
