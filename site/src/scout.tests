@@ -13,3 +13,20 @@ test "the scout finds deals, and they can be won" {
   found = search(1, 400)
   expect not found.is_empty() and found.all(deal => solver.can_land(deal))
 }
+
+// The balloon comes down on 4 next turn, whatever it burns.
+fn last_turn_over(party: Lawn, hand: List<Card>) -> Game {
+  Game { board: Board(:second, Flight { space: 3, height: 3 }, party), hand }
+}
+
+test "a trap is a 5 or a 6 that's in the hand, and brings someone under the basket" {
+  party = Lawn { marquee: 2, couple: 7, band: 8, cake: 9 }
+  expect survey(last_turn_over(party, [4, 5, 6])).traps == Set.of([5])
+  expect not is_trap(last_turn_over(party, [4, 6]), 5)
+}
+
+test "a card is no trap if waiting would ruin it too, or another number would" {
+  expect not is_trap(last_turn_over(Lawn { marquee: 2, couple: 4, band: 8, cake: 9 }, [5]), 5)
+  party = Lawn { marquee: 2, couple: 7, band: 8, cake: 9 }
+  expect not is_trap(last_turn_over(party, [4, 5]).after_burn(4), 5)
+}
