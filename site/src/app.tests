@@ -49,6 +49,22 @@ test "with no fuel left, the balloon coasts down by itself" {
   expect status(tab) == "Empty grass. You win!"
 }
 
+test "in the second season the band runs past the couple, and coasting drops nothing" {
+  tab = open_tab("/?wedding=32")
+  fly(tab, [3])
+  expect place_of(tab, "#band") == (6, 0) and place_of(tab, "#couple") == (8, 0)
+  fly(tab, [5, 6, 2, 2])
+  tab.click("Hint")
+  expect held(tab) == "2 2" and tab.texts(css(".hinted")) == ["5"]
+  fly(tab, [5])
+  expect place_of(tab, "#cake") == (3, 0)
+  fly(tab, [6])
+  expect place_of(tab, "#cake") == (9, 0) and held(tab) == "5"
+  wait(5s)
+  expect status(tab) == "Empty grass. You win!" and place_of(tab, "#aftermath") == (10, 0)
+  expect held(tab) == "5"
+}
+
 test "undo takes back the card, the drift and the photographer's move" {
   tab = open_tab("/")
   expect tab.is_disabled("Undo")

@@ -1,22 +1,24 @@
 // What the pilot has done, which the browser keeps between visits.
 import json { Json }
 import storage
+import rules/game { Season }
 import rules/lawn { Ending }
-import ./season { Wedding }
+import ./season { Wedding, weddings_of }
 
 data Logbook { landed: List<Int> = [], endings: List<Ending> = [] }
 Logbook is Json
 
 live saved = storage.slot("logbook", Logbook {})
 
-pub live landings = Wedding.all.count(it => has_landed(it))
 pub live photos = Ending.all.count(it => has_seen(it))
+
+pub fn landings(which: Season) -> Int { weddings_of(which).count(it => has_landed(it)) }
 
 pub fn has_landed(wedding: Wedding) -> Bool { @saved.value.landed.has(wedding.number()) }
 
 pub fn has_seen(ending: Ending) -> Bool { @saved.value.endings.has(ending) }
 
-// The next wedding that still needs a landing, going round to the start of the season if need be.
+// The next wedding that still needs a landing, in either season, going round if need be.
 pub fn next_after(number: Int) -> Wedding? {
   remaining = Wedding.all.filter(it => not has_landed(it))
   remaining.first_where(it => it.number() > number) else try remaining.first()

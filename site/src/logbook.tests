@@ -1,5 +1,5 @@
 import test_tabs { css, open_blank_tab, open_tab, wait }
-import ./helpers { fly, status }
+import ./helpers { fly, held, place_of, status }
 
 with test_tabs
 
@@ -30,22 +30,46 @@ test "a later visit remembers landings, but doesn't count a crash as one" {
 
 test "a link opens its wedding, and a bad one opens the first" {
   expect open_tab("/?wedding=30").is_visible("(Flora & Kit)")
-  expect open_tab("/?wedding=31").is_visible("(Ada & Tom)")
+  expect open_tab("/?wedding=31").is_visible("(Vera & Sol)")
+  expect open_tab("/?wedding=50").is_visible("(Zelda & Theo)")
+  expect open_tab("/?wedding=51").is_visible("(Ada & Tom)")
   expect open_tab("/?wedding=cake").is_visible("(Ada & Tom)")
 }
 
-test "the last landing of the season says so" {
+test "the last landing of a season says so, and leads on unless the other is finished too" {
+  last = each(30, 50)
   tab = open_blank_tab()
-  others = List.filled_by(29, i => "{i + 2}").join(",")
+  others = List.filled_by(last - 1, i => "{i + 2}").join(",")
   tab.store(:local, "logbook", "\{\"landed\":[{others}]}")
   tab.visit("/")
   fly(tab, winning_cards)
   expect tab.is_visible("You've landed at every wedding of the season!")
-  expect not tab.is_visible("Next wedding")
+  expect tab.is_visible("Next wedding") == (last == 30)
 }
 
-test "the next wedding is a later one, even if an earlier one was skipped" {
-  tab = open_tab("/?wedding=3")
+test "an old save keeps everything, and each season counts its own landings" {
+  tab = open_blank_tab()
+  tab.store(:local, "logbook", `{"landed":[1,30],"endings":["cake","grass"]}`)
+  tab.store(:local, "sound", "false")
+  tab.visit("/?wedding=31")
+  fly(tab, [6, 4, 5, 2, 4, 2, 6])
+  expect status(tab) == "Empty grass. You win!" and place_of(tab, "#aftermath") == (8, 0)
+  expect held(tab) == "2 6" and tab.count(css("[id^=old-piece]")) == 0
+  expect tab.is_visible("You've landed at 1 of the season's 20 weddings.")
+
+  if each(false, true) { tab.reload() }
+  expect tab.is_visible("Album 2/6") and tab.attribute("Sound", "aria-pressed") == "false"
+  tab.click(css("#diary"))
+  expect tab.texts(css("dialog h3")) == ["The first season", "The second season"]
+  expect tab.texts(css("dialog section p"))
+    == ["You've landed at 2 of 30.", "You've landed at 1 of 20."]
+  expect tab.count(css(".weddings button")) == 50 and tab.count(css(".landed")) == 3
+}
+
+test "the next wedding is a later one, even if an earlier one was skipped or the season ends" {
+  set_time_limit(120s)
+  number = each(3, 30)
+  tab = open_tab("/?wedding={number}")
   while not tab.is_visible("Next wedding") {
     tab.click("Hint")
     tab.click(css(".hinted"))
@@ -53,10 +77,11 @@ test "the next wedding is a later one, even if an earlier one was skipped" {
   }
 
   tab.click("Next wedding")
-  expect tab.address() == "/?wedding=4"
+  expect tab.address() == "/?wedding={number + 1}"
 }
 
 test "two tabs that fly at the same time keep both landings" {
+  set_time_limit(120s)
   (first, second) = (open_tab("/?wedding=1"), open_tab("/?wedding=3"))
   while [first, second].any(tab => not tab.is_visible("Next wedding")) {
     for tab in [first, second] {

@@ -1,6 +1,6 @@
-// The season's weddings, from the gentlest to the hardest. scout.stet found their deals.
+// Each season's weddings, from the gentlest to the hardest, as scout.stet measures them.
 import rules/flight { Card, Flight }
-import rules/game { Board, Game }
+import rules/game { Board, Game, Season }
 import rules/lawn { Lawn, Space }
 import rules/solver
 
@@ -36,16 +36,46 @@ pub table Wedding | names: Str | height: Int | marquee: Space | couple: Space | 
   opal   | "Opal & Sven"   | 6 | 3 | 2  | 4  | 8  | [1, 1, 3, 3, 5, 6, 6]
   nina   | "Nina & Gus"    | 5 | 4 | 10 | 3  | 7  | [1, 1, 2, 2, 5, 6, 6]
   flora  | "Flora & Kit"   | 5 | 4 | 3  | 9  | 5  | [1, 3, 3, 4, 4, 6, 6]
+
+  // The second season. Its tests say what these deals have to be like.
+  vera   | "Vera & Sol"    | 5 | 5 | 3  | 7  | 9  | [2, 2, 4, 4, 5, 6, 6]
+  asha   | "Asha & Will"   | 7 | 5 | 8  | 9  | 3  | [2, 2, 3, 5, 5, 6, 6]
+  poppy  | "Poppy & Ivan"  | 6 | 3 | 7  | 2  | 6  | [1, 1, 4, 5, 5, 6, 6]
+  keiko  | "Keiko & Bram"  | 7 | 7 | 2  | 5  | 9  | [2, 3, 3, 4, 5, 6, 6]
+  hazel  | "Hazel & Tariq" | 8 | 7 | 6  | 3  | 8  | [1, 3, 3, 4, 5, 6, 6]
+  luz    | "Luz & Ernie"   | 8 | 3 | 2  | 8  | 7  | [1, 1, 4, 4, 5, 6, 6]
+  esme   | "Esme & Kwame"  | 8 | 5 | 2  | 6  | 7  | [1, 3, 4, 4, 5, 5, 6]
+  ruth   | "Ruth & Anya"   | 6 | 4 | 3  | 2  | 10 | [1, 1, 2, 5, 5, 6, 6]
+  daisy  | "Daisy & Wei"   | 9 | 5 | 8  | 2  | 9  | [1, 3, 3, 4, 5, 5, 6]
+  leila  | "Leila & Cal"   | 8 | 4 | 9  | 2  | 8  | [2, 2, 3, 4, 5, 6, 6]
+  bruno  | "Bruno & Ted"   | 6 | 5 | 9  | 3  | 8  | [2, 2, 4, 5, 5, 6, 6]
+  freya  | "Freya & Raj"   | 9 | 7 | 4  | 6  | 10 | [2, 2, 3, 3, 4, 4, 5]
+  winnie | "Winnie & Eli"  | 9 | 6 | 7  | 3  | 8  | [2, 3, 3, 4, 4, 5, 6]
+  suki   | "Suki & Lars"   | 7 | 4 | 3  | 9  | 10 | [1, 1, 3, 5, 5, 6, 6]
+  thea   | "Thea & Obi"    | 7 | 5 | 6  | 2  | 8  | [2, 2, 4, 4, 5, 5, 6]
+  carmen | "Carmen & Lou"  | 7 | 3 | 2  | 10 | 9  | [1, 1, 3, 3, 5, 5, 6]
+  ivy    | "Ivy & Hassan"  | 6 | 6 | 3  | 8  | 10 | [2, 2, 3, 3, 5, 5, 6]
+  marta  | "Marta & Rex"   | 8 | 6 | 3  | 5  | 7  | [2, 3, 3, 4, 5, 5, 6]
+  nia    | "Nia & Walter"  | 7 | 6 | 5  | 3  | 9  | [2, 2, 3, 3, 4, 5, 6]
+  zelda  | "Zelda & Theo"  | 6 | 7 | 8  | 3  | 10 | [2, 2, 3, 4, 4, 5, 6]
 }
 
 pub fn Wedding.number(self) -> Int { Int(self) + 1 }
 
 pub fn numbered(number: Int) -> Wedding? { Wedding.all.first_where(it => it.number() == number) }
 
+pub fn Wedding.season(self) -> Season {
+  if @number() <= 30 { :first } else { :second }
+}
+
+pub fn weddings_of(season: Season) -> List<Wedding> {
+  Wedding.all.filter(it => it.season() == season)
+}
+
 pub fn Wedding.difficulty(self) -> Str {
   match @number() {
     1..=5 => "gentle"
-    6..=15 => "tricky"
+    6..=15 | 31..=33 => "tricky"
     else => "fiendish"
   }
 }
@@ -54,6 +84,7 @@ pub fn Wedding.difficulty(self) -> Str {
 pub spec fn Wedding.opens_with(self, position: Game) -> Bool {
   (board, party) = (position.board, position.board.lawn)
   position.hand == @hand
+    and board.season == @season()
     and (board.balloon.space, board.balloon.height) == (1, @height)
     and (board.balloon.heat_next_turn, board.balloon.heat_in_two_turns) == (0, 0)
     and (party.marquee, party.couple, party.band, party.cake) == (@marquee, @couple, @band, @cake)
@@ -66,7 +97,7 @@ pub fn Wedding.deal(self) -> Game {
   claim result.board.spent.is_empty() and result.board.held.is_empty()
 
   party = Lawn { marquee: @marquee, couple: @couple, band: @band, cake: @cake }
-  dealt = Game { board: Board(:first, Flight { space: 1, height: @height }, party), hand: @hand }
+  dealt = Game { board: Board(@season(), Flight { space: 1, height: @height }, party), hand: @hand }
   if not solver.can_land(dealt) { panic("every deal has to allow a safe landing") }
   dealt
 }

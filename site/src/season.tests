@@ -4,6 +4,7 @@ import rules/game { Move, deck }
 import rules/photographer
 import ./attempt { Attempt }
 import ./helpers { every_moment }
+import ./scout
 
 test "every wedding is dealt seven cards of the deck, and allows a safe landing" {
   dealt = each(Wedding.all).deal()
@@ -12,9 +13,63 @@ test "every wedding is dealt seven cards of the deck, and allows a safe landing"
   expect solver.can_land(dealt)
 }
 
-test "the weddings are numbered from 1 to 30" {
+test "the first season is numbered from 1 to 30, and the second from 31 to 50" {
   expect numbered(1) == :ada and numbered(30) == :flora
-  expect numbered(0) is none and numbered(31) is none
+  expect numbered(31) == :vera and numbered(50) == :zelda
+  expect numbered(0) is none and numbered(51) is none
+  expect weddings_of(:first) == Wedding.all[..30] and weddings_of(:second) == Wedding.all[30..]
+}
+
+test "the second season's hands all differ, and its marquee stands twice on each of 3 to 7" {
+  weddings = weddings_of(:second)
+  expect Set.of(weddings.map(it => it.hand.sorted())).size == 20
+  for space in 3..=7 { expect weddings.count(it => it.marquee == space) >= 2 }
+}
+
+test "each deal of the second season has a trap, and no early landing by safe cards" {
+  wedding = each(weddings_of(:second))
+  found = scout.survey(wedding.deal())
+  expect not found.traps.is_empty()
+  expect found.first_landing >= 6 and found.first_landing > wedding.marquee
+}
+
+test "the second season has five traps on a 6 and ten landings before 10, and gets no easier" {
+  set_time_limit(120s)
+  surveys = weddings_of(:second).map(it => scout.survey(it.deal()))
+  expect surveys.count(it => it.traps.has(6)) >= 5
+  expect surveys.count(it => it.first_landing < 10) >= 10
+  for i in 1..surveys.size { expect surveys[i].odds <= surveys[i - 1].odds + rounding }
+}
+
+// Equal odds can be summed in different orders.
+const rounding = 1e-12
+
+test "wedding 31's trap is the 5 on its first turn, when only the 6 is safe" {
+  dealt = Wedding.vera.deal()
+  expect dealt.board.balloon.height == 5 and dealt.hand == [2, 2, 4, 4, 5, 6, 6]
+  expect dealt.board.lawn == Lawn { marquee: 5, couple: 3, band: 7, cake: 9 }
+  expect dealt.hand.filter(it => solver.is_safe(dealt, it)) == [6, 6]
+  expect scout.is_trap(dealt, 5)
+}
+
+test "wedding 32's trap is the 6 on its sixth turn" {
+  var position = Wedding.asha.deal()
+  expect position.board.balloon.height == 7 and position.hand == [2, 2, 3, 5, 5, 6, 6]
+  expect position.board.lawn == Lawn { marquee: 5, couple: 8, band: 9, cake: 3 }
+  for card in [3, 5, 6, 2, 2] {
+    expect solver.is_safe(position, card)
+    lit = position.after_burn(card)
+    position = lit.after_reply(photographer.choose(lit.board))
+  }
+
+  expect position.board.lawn == Lawn { marquee: 5, couple: 8, band: 6, cake: 3 }
+  expect position.board.held == [2, 2] and position.board.balloon.landing() == 8
+  expect position.board.after_move(Move { piece: :band, card: 2 }) is none
+  expect solver.safe_card(position) == 5 and scout.is_trap(position, 6)
+
+  trapped = position.after_burn(6).board
+  expect trapped.held == [2, 6] and trapped.balloon.landing() == 9
+  expect trapped.after_move(Move { piece: :cake, card: 6 })?.lawn.cake == 9
 }
 
 test "following the hints wins every wedding" {
@@ -60,7 +115,7 @@ fn check_flight(wedding: Wedding, picks: [u8]) {
 fn is_crash(position: Game) -> Bool { position.board.ending() is some(ending) and ending != :grass }
 
 // This would catch knowledge of the deals that was copied into rules/, which no limit can.
-test "on every board of the season, the photographer plays as someone who knows only the deck" {
+test "on every board of either season, the photographer plays as someone who knows only the deck" {
   set_time_limit(120s)
   moments = every_moment(Attempt(each(Wedding.all)))
   burns = moments.filter(it => it.phase == :burning).map(it => it.position)

@@ -1,6 +1,7 @@
 // The dialogs that open over the board.
 import icons { Icon }
 import rules/flight
+import rules/game { Season }
 import rules/lawn { Ending }
 import widgets/dialog { Dialog }
 import widgets/shortcuts
@@ -8,15 +9,23 @@ import ./keys
 import ./logbook
 import ./photo { Photo }
 import ./play
-import ./season { Wedding }
+import ./season { weddings_of }
 
 pub view Diary(on.close) {
-  <Slate title="The wedding season" on.close={on.close()}>
-    <p>
-      "You've landed at {logbook.landings} of {Wedding.all.size}. Every one can be won, however well the photographer plays."
-    </p>
+  <Slate title="The weddings" on.close={on.close()}>
+    <p>"Every one can be won, however well the photographer plays."</p>
+    for which in Season.all { <SeasonList which={which} on.choose={on.close()}/> }
+  </Slate>
+}
+
+view SeasonList(which: Season, on.choose) {
+  live weddings = weddings_of(which)
+
+  <section aria-label="The {which.name} season">
+    <h3>"The {which.name} season"</h3>
+    <p>"You've landed at {logbook.landings(which)} of {@weddings.size}."</p>
     <div class="weddings">
-      for wedding in Wedding.all {
+      for wedding in @weddings {
         is_landed = logbook.has_landed(wedding)
         <button
           id="wedding-{wedding.number()}"
@@ -25,7 +34,7 @@ pub view Diary(on.close) {
           class.landed={is_landed}
           on.click={
             play.start(wedding)
-            on.close()
+            on.choose()
           }
         >
           "{wedding.number()}. {wedding.names}"
@@ -35,7 +44,7 @@ pub view Diary(on.close) {
         </button>
       }
     </div>
-  </Slate>
+  </section>
 }
 
 pub view Album(on.close) {

@@ -2,7 +2,7 @@
 import rules/lawn { Ending }
 import ./logbook
 import ./play
-import ./season { Wedding }
+import ./season { weddings_of }
 import ./words
 
 pub view Verdict(ending: Ending) {
@@ -16,12 +16,14 @@ pub view Verdict(ending: Ending) {
 
 view Victory() {
   live next = logbook.next_after(play.wedding.number())
+  live landings = logbook.landings(play.wedding.season())
+  live total = weddings_of(play.wedding.season()).size
 
   <p>
-    if @next is none {
+    if @landings == @total {
       "You've landed at every wedding of the season!"
     } else {
-      "You've landed at {logbook.landings} of the season's {Wedding.all.size} weddings."
+      "You've landed at {@landings} of the season's {@total} weddings."
     }
   </p>
   <div class="row">
