@@ -63,7 +63,7 @@ view Heading() {
 
 view Ledge() {
   live message = match play.previewed {
-    some(card) => words.preview(play.outlook, card)
+    some(card) => words.preview(play.position, card)
     none if play.wants_hint => words.advice(play.hint)
     none => words.status(play.board, play.ending)
   }

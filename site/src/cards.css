@@ -55,6 +55,16 @@ small { max-width: 21rem; color: var(--dim); font-size: 0.9em; text-align: right
   font-size: 0.85em;
 }
 
+.order { align-self: center }
+
+/* The card that would drop is slipping out of line, and is struck through. */
+.held.dropping {
+  border-style: dashed;
+  background: linear-gradient(to top left, transparent 48%, #ff948499 49% 51%, transparent 52%);
+  color: var(--white);
+  rotate: -8deg;
+}
+
 .held.new { animation: hand-over 0.5s ease-out }
 
 @keyframes hand-over {

@@ -53,12 +53,19 @@ view Pile(card: Card) {
 fn can_hover(pointer: PointerEvent) -> Bool { not pointer.touch and not pointer.pen }
 
 pub view Opponent() {
+  live would_drop = play.previewed is not none and play.board.next_drop() is not none
+
   <section class="opponent" aria-label="The photographer">
     <p class="patter">"“{words.patter(play.board, play.ending, play.last_move)}”"</p>
     <div class="cards" role="group" aria-label="The photographer's cards">
+      if play.board.season == :second and not play.board.held.is_empty() {
+        <small class="order">"Oldest first"</small>
+      }
       for i, card in play.board.held key i {
         is_new = play.phase == :burning and i == play.board.held.size - 1
-        <span class="held" class.new={is_new}><b>"{card}"</b></span>
+        <span class="held" class.new={is_new} class.dropping={@would_drop and i == 0}>
+          <b>"{card}"</b>
+        </span>
       }
       if play.board.held.is_empty() {
         <small>

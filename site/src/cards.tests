@@ -90,3 +90,45 @@ test "even with all seven, each of the photographer's cards can be read in every
     for i in 1..7 { expect not cards[i].overlaps(numbers[i - 1]) }
   }
 }
+
+test "a preview marks and names the card that would drop, and an undo puts it back in order" {
+  tab = open_tab("/?wedding=31")
+  fly(tab, [6, 4])
+  expect held(tab) == "6 4" and tab.is_visible("Oldest first") and tab.count(css(".dropping")) == 0
+  tab.hover("Burn 5")
+  expect tab.texts(css(".dropping")) == ["6"] and held(tab) == "6 4"
+  expect status(tab)
+    == "Burn 5: height 4 at space 5. The photographer drops the 6 and gets no move this turn."
+  fly(tab, [5])
+  expect held(tab) == "4 5" and tab.count(css(".dropping")) == 0
+  tab.click("Undo")
+  expect held(tab) == "6 4"
+}
+
+test "a finger's first tap previews the drop, and so does the focus" {
+  tab = open_blank_tab()
+  tab.add_touch_screen()
+  tab.visit("/?wedding=31")
+  fly(tab, [6, 4])
+  if each(true, false) { tab.tap("Burn 5") } else { tab.focus("Burn 5") }
+  expect tab.texts(css(".dropping")) == ["6"] and status(tab).contains("drops the 6")
+}
+
+test "only the older of two equal cards is marked" {
+  tab = open_tab("/?wedding=32")
+  fly(tab, [3, 5, 6, 2, 2])
+  tab.hover("Burn 6")
+  expect tab.texts(css(".dropping")) == ["2"] and tab.texts(css(".dropping + .held")) == ["2"]
+  expect place_of(tab, "#landing") == (9, 0) and tab.texts(css(".threat")) == ["6"]
+}
+
+test "in the first season, nothing is dropped" {
+  tab = open_tab("/")
+  fly(tab, [4, 6, 3, 6, 2, 5])
+  tab.hover("Burn 2")
+  expect status(tab).contains("The photographer gets") and tab.count(css(".dropping, .order")) == 0
+  fly(tab, [2])
+  wait(5s)
+  expect status(tab) == "Empty grass. You win!" and place_of(tab, "#aftermath") == (10, 0)
+  expect held(tab) == "4 6 6 5"
+}

@@ -40,6 +40,12 @@ fn take_step(tab: BrowserTab, edit model: Attempt, step: Step) {
       shown = if model.is_choosing() { model.position.after_burn(card) } else { model.position }
       check_forecast(tab, shown.board)
       check_cards(tab, model)
+      held = model.position.board.held
+      is_dropping = model.is_choosing() and shown.board.held.size == held.size
+      marked: List<Text> = if is_dropping { ["{held[0]}"] } else { [] }
+      expect tab.texts(css(".dropping")) == marked
+      expect tab.texts(css(".threat"))
+        == if model.is_choosing() { shown.board.moves().map(it => "{it.card}") } else { [] }
       tab.hover(css("h1"))
     }
     :end_phase => {

@@ -1,6 +1,6 @@
 // What the page says about a flight.
 import rules/flight { Card }
-import rules/game { Board, Move }
+import rules/game { Board, Game, Move }
 import rules/lawn { Ending }
 
 pub table headline(ending: Ending) -> Str {
@@ -22,8 +22,9 @@ pub fn status(board: Board, ending: Ending?) -> Text {
   }
 }
 
-// What would come of a card, given the board with that card burned.
-pub fn preview(board: Board, card: Card) -> Text {
+// What would come of burning a card.
+pub fn preview(position: Game, card: Card) -> Text {
+  board = position.after_burn(card).board
   lifted = board.balloon.after_drift().after_drift()
   effect = if board.is_last_turn() {
     "too late to lift you"
@@ -36,7 +37,13 @@ pub fn preview(board: Board, card: Card) -> Text {
     count => count.with_noun("possible move", "possible moves")
   }
 
-  "Burn {card}: {effect}. The photographer gets {replies}."
+  drop: Text = if position.board.next_drop() is some(oldest) {
+    "drops the {oldest} and "
+  } else {
+    ""
+  }
+
+  "Burn {card}: {effect}. The photographer {drop}gets {replies}."
 }
 
 pub fn advice(safe_card: Card?) -> Text {

@@ -13,7 +13,14 @@ test "every preview of the season comes true, unless a move that it warns of cau
   for moment in every_moment(Attempt(each(Wedding.all))).filter(it => it.phase == :burning) {
     lit = moment.position.board
     card = lit.spent[lit.spent.size - 1]
-    said = preview(lit, card)
+    before = moment.earlier[moment.earlier.size - 1]
+    said = preview(before, card)
+    if lit.held.size > before.board.held.size {
+      expect said.contains("The photographer gets ")
+    } else {
+      expect said.contains("The photographer drops the {before.board.held[0]} and gets ")
+    }
+
     expect describe(lit, none).contains("and {card} too late.") == said.contains("too late")
 
     next = board_after_this_drift(moment)
