@@ -39,6 +39,20 @@
 
 .premise span { display: block; font-size: 1.4em }
 
+.notices { position: absolute; inset: 0; container-type: inline-size; pointer-events: none }
+
+/* This is a wiped patch of sky, above the marquee and beyond the first turn's heat. */
+.new-rules {
+  position: absolute;
+  inset: auto 1% 41% 31%;
+  width: fit-content;
+  background: color-mix(in srgb, var(--board) 75%, transparent);
+  box-shadow: 0 0 1em color-mix(in srgb, var(--board) 75%, transparent);
+  font-size: max(0.75rem, 2.05cqw);
+}
+
+.new-rules p { margin: 0.15em 0; line-height: 1.1 }
+
 /* The photo goes on the side of the sky that the balloon isn't on. */
 .snapshot {
   position: absolute;

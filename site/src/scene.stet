@@ -13,16 +13,31 @@ import ./words
 pub view Scene() {
   <div class="stage">
     <Picture/>
-    if play.earlier.is_empty() and play.previewed is none {
+    if play.earlier.is_empty() and play.previewed is none and play.board.season == :first {
       <p class="premise">
         "Nearly out of fuel, and the last lawn has a wedding on it."
         <span class="green">"Touch empty grass to win."</span>
       </p>
     }
+    <div class="notices" aria-live="polite">
+      if play.earlier.is_empty() and play.board.season == :second { <NewRules key={play.wedding}/> }
+    </div>
     if play.ending is some(ending) {
       <div class="flash"></div>
       <div class="snapshot" class.left={play.board.balloon.space > 7}><Photo ending={ending}/></div>
     }
+  </div>
+}
+
+// These stay up during a preview, since "Next wedding" leaves the pointer over a card.
+view NewRules() {
+  <div class="new-rules">
+    <p><span class="pink">"The party runs."</span>" They may pass each other."</p>
+    <p>
+      <span class="pink">"The photographer has two hands."</span>
+      " A third card makes them drop the oldest."
+    </p>
+    <p class="green">"Touch empty grass to win."</p>
   </div>
 }
 

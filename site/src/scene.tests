@@ -1,5 +1,5 @@
 import test_tabs { css, open_tab, wait }
-import ./helpers { fly, place_of }
+import ./helpers { fly, is_inside, place_of, windows }
 
 with test_tabs
 
@@ -37,4 +37,34 @@ test "the description warns of the lake, and forecasts nothing once the balloon 
   wait(10s)
   expect tab.name_of(css(".scene"))
     == "You're in the lake. The marquee is on 3, the couple on 4, the band on 6 and the cake on 9."
+}
+
+test "the second season's rules are stated, and read out, until a wedding's first burn" {
+  tab = open_tab("/?wedding=30")
+  expect tab.count(css(".new-rules")) == 0
+  tab.click(css("#diary"))
+  tab.click(css("#wedding-{each(31, 50)}"))
+  tab.hover("Burn 6")
+  expect tab.texts(css("[aria-live] .new-rules p")) == [
+    "The party runs. They may pass each other.",
+    "The photographer has two hands. A third card makes them drop the oldest.",
+    "Touch empty grass to win.",
+  ]
+
+  tab.click("Burn 6")
+  expect tab.count(css(".new-rules")) == 0
+}
+
+test "those rules hide nothing of the highest first preview, in any window" {
+  set_time_limit(120s)
+  tab = open_tab("/?wedding=39")
+  tab.focus("Burn 6")
+  expect place_of(tab, "#heat-2") == (3, 7)
+  for (width, height) in windows[..] + [(568, 320)] {
+    tab.resize(width, height)
+    notice = tab.bounding_box(css(".new-rules"))
+    expect is_inside(notice, tab.bounding_box(css(".scene")))
+    expect not tab.bounding_boxes(css(".heat, .step, #balloon, #marquee"))
+      .any(it => it.overlaps(notice))
+  }
 }

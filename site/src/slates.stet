@@ -74,11 +74,20 @@ pub view Rules(on.close) {
     </p>
     <h3 class="pink">"2. The photographer gets that card"</h3>
     <p>
-      "Each turn the photographer may spend one card to move the couple, the band or the cake exactly that many spaces toward the cross. They can't go past the cross, meet or pass each other, or stop in the marquee or the lake. The photographer can't see your hand."
+      "Each turn the photographer may spend one card to move the couple, the band or the cake exactly that many spaces toward the cross. They can't go past the cross, or stop on each other, in the marquee or in the lake. In the first season, they can't pass each other either. The photographer can't see your hand."
     </p>
     <h3 class="blue">"3. You drift 1 space and sink {flight.sink}"</h3>
     <p>
       "You need a height of {lawn.marquee_height} to clear the marquee, and {lawn.party_height} to clear the couple, the band or the cake. Point at a card, or tap it once, to see where it would take you and which moves it would hand over."
+    </p>
+    <h3 class="lilac">"In the second season, weddings 31 to 50"</h3>
+    <p>
+      <span class="white">"The party runs."</span>
+      " The couple, the band and the cake may pass each other."
+    </p>
+    <p>
+      <span class="white">"The photographer has two hands."</span>
+      " A third card makes them drop the oldest at once, before they reply. It's gone for good, but still counts as seen. Coasting drops nothing."
     </p>
     <details class="wide-only">
       <summary>"Keys"</summary>

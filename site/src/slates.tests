@@ -27,3 +27,10 @@ test "the album gains one photo for each kind of ending" {
   expect tab.texts(css(".album figcaption")) == ["The wind section", "Something blue"]
   expect tab.count(css(".missing")) == 4
 }
+
+test "Rules gives the second season's two rules" {
+  tab = open_tab("/")
+  tab.click("Rules")
+  expect tab.has_text(css("dialog"), "The party runs. The couple, the band and the cake may pass")
+  expect tab.has_text(css("dialog"), "two hands. A third card makes them drop the oldest at once")
+}
