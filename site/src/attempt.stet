@@ -2,7 +2,7 @@
 // after every event on the page, even in the middle of a turn.
 import rules/flight { Card }
 import rules/game { Board, Game }
-import rules/lawn { Ending }
+import rules/lawn { Ending, Piece, Space }
 import rules/photographer
 import rules/solver
 import ./season { Wedding }
@@ -207,6 +207,28 @@ pub fn Attempt.blamed_turn(self) -> Int? {
   prove follows(next, before, :resting)
   prove not before.hand.is_empty() by { coasting_is_blameless(next, before) }
   turn
+}
+
+pub data Walk { piece: Piece, from: Space, to: Space }
+
+// What the photographer did on this turn, if that was to spend the number that was just burned.
+pub fn Attempt.comeback(self, turn: Int) -> Walk? {
+  require @phase == :resting and 0 <= turn < @position.board.spent.size
+  spec card = @position.board.spent[turn]
+  spec lit = @earlier[turn].after_burn(card).board
+  claim (result is not none) == (photographer.choose(lit)?.card == card)
+  claim if result is some(walk) {
+    answer = game.Move { piece: walk.piece, card }
+    photographer.choose(lit) == answer
+      and lit.lawn.space_of(walk.piece) == walk.from
+      and lit.after_move(answer)?.lawn.space_of(walk.piece) == walk.to
+  }
+
+  before = @earlier[turn].board.lawn
+  after = (@earlier.get(turn + 1) else @position).board.lawn
+  move = try game.move_between(before, after)
+  if move.card != @position.board.spent[turn] { return none }
+  Walk { piece: move.piece, from: before.space_of(move.piece), to: after.space_of(move.piece) }
 }
 
 // With no cards left, there's no mistake left to make.

@@ -22,6 +22,7 @@ pub live earlier = @current.earlier
 pub live board = @position.board
 pub live ending = @current.ending()
 pub live blamed_turn = @current.blamed_turn()
+pub live comeback = if @blamed_turn is some(turn) { @current.comeback(turn) } else { none }
 pub live is_choosing = @current.is_choosing()
 
 pub live last_move = if @earlier.last() is some(before) {

@@ -37,9 +37,19 @@ view Victory() {
 view Inquest(turn: Int) {
   card = play.board.spent[turn]
 
-  <p>"You had a sure landing until you burned the {card} on turn {turn + 1}."</p>
+  <p id="blame">
+    "You had a sure landing until you burned the {card} on turn {turn + 1}."
+    if play.comeback is some(walk) {
+      " The photographer spent a {card} to move the {walk.piece.name} from {walk.from} to {walk.to}."
+    }
+  </p>
   <div class="row">
-    <button class="chalked main" autofocus on.click={play.go_back_to(turn)}>
+    <button
+      class="chalked main"
+      autofocus
+      aria-describedby="blame"
+      on.click={play.go_back_to(turn)}
+    >
       "Rub out to turn {turn + 1}"
     </button>
     <button class="chalked" on.click={play.go_back_to(0)}>"Fly it again"</button>

@@ -25,7 +25,10 @@ test "flying again starts the same deal afresh" {
 test "a crash names the card that threw the landing away, and the flight can be won from there" {
   tab = open_tab("/")
   fly(tab, [5, 3, 2, 2, 4])
-  expect tab.is_visible("You had a sure landing until you burned the 2 on turn 4.")
+  expect tab.is_visible(
+    "You had a sure landing until you burned the 2 on turn 4. "
+      + "The photographer spent a 2 to move the band from 2 to 4."
+  )
   tab.click("Rub out to turn 4")
   expect status(tab) == "Space 4, height 4." and held(tab) == "5 2"
   fly(tab, [4, 2, 6])
@@ -44,4 +47,26 @@ test "someone who steps under the basket as it leaves isn't hit" {
   expect tab.name_of(css(".scene")).starts_with("Space 6, height 1.")
   wait(2s)
   expect status(tab) == "Space 7, height 3."
+}
+
+test "a crash says what the photographer did with the blamed card" {
+  tab = open_tab("/?wedding=31")
+  fly(tab, [5, 2, 6])
+  expect status(tab) == "You hit the cake." and place_of(tab, "#aftermath") == (4, 0)
+  expect tab.texts(css("#blame")) == [
+    "You had a sure landing until you burned the 5 on turn 1. "
+      + "The photographer spent a 5 to move the cake from 9 to 4.",
+  ]
+
+  expect tab.is_focused(css("[aria-describedby=blame]"))
+}
+
+test "no move is named if the photographer waited, or answered with another number" {
+  tab = open_tab("/?wedding=4")
+  fly(tab, [5, 6])
+  expect tab.texts(css("#blame")) == ["You had a sure landing until you burned the 5 on turn 1."]
+  tab.visit("/?wedding=5")
+  fly(tab, [5, 1, 6])
+  expect tab.count(css("#old-piece-1")) == 1
+  expect tab.texts(css("#blame")) == ["You had a sure landing until you burned the 1 on turn 2."]
 }
