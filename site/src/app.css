@@ -30,8 +30,9 @@ h1 { margin: 0; font-size: clamp(1.7rem, 4vw, 2.4rem); letter-spacing: 0; rotate
 
 .row { --gap: 0.2rem }
 
-/* There's always room for two lines, so that a preview doesn't move the cards from under a finger. */
+/* There's always room for the longest preview, so that none moves the cards from under a finger. */
 .ledge p {
+  container-type: inline-size;
   display: grid;
   flex: 1 1 24rem;
   align-content: center;
@@ -40,6 +41,8 @@ h1 { margin: 0; font-size: clamp(1.7rem, 4vw, 2.4rem); letter-spacing: 0; rotate
   color: var(--yellow);
   line-height: 1.15;
 }
+
+.ledge p span { font-size: min(1em, 3.9cqw) }
 
 .duel {
   display: grid;
@@ -50,6 +53,8 @@ h1 { margin: 0; font-size: clamp(1.7rem, 4vw, 2.4rem); letter-spacing: 0; rotate
 
 @media (width < 46rem) {
   main { align-content: start; font-size: 1rem }
+  .ledge p { height: 3.5em }
+  .ledge p span { font-size: min(1em, 5.3cqw) }
   .duel { grid-template-columns: minmax(0, 1fr) }
 }
 

@@ -69,7 +69,7 @@ view Ledge() {
   }
 
   <div class="ledge">
-    <p role="status">{@message}</p>
+    <p role="status"><span>{@message}</span></p>
     <div class="row">
       <button
         class="chalked quiet"

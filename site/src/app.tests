@@ -1,4 +1,4 @@
-import test_tabs { BoundingBox, css, open_blank_tab, open_tab, wait }
+import test_tabs { BoundingBox, BrowserTab, css, open_blank_tab, open_tab, wait }
 import ./helpers { fly, held, is_inside, place_of, status }
 
 with test_tabs
@@ -110,7 +110,6 @@ test "random clicking breaks nothing" {
   open_tab("/").run_random_steps(150)
 }
 
-// The sizes begin at a small phone's, either way up, and lie on both sides of each media query.
 test "the highest heat and both players' cards fit on the screen together, in any window" {
   set_time_limit(120s)
   tab = open_blank_tab()
@@ -119,21 +118,43 @@ test "the highest heat and both players' cards fit on the screen together, in an
   fly(tab, [4, 5, 6])
   tab.hover(css("h1"))
   tab.tap("Burn 6")
+  check_fit(tab, "4 5 6", 12)
+}
 
-  var misfits = List<(Int, Int)>()
+// This hand has just four piles, which makes them as tall as they get.
+test "so does the longest preview, with the card that it would drop" {
+  set_time_limit(120s)
+  tab = open_blank_tab()
+  if each(true, false) { tab.add_touch_screen() }
+  tab.visit("/?wedding=31")
+  fly(tab, [6, 6, 2])
+  tab.hover(css("h1"))
+  tab.tap("Burn 5")
+  expect status(tab)
+    == "Burn 5: too late to lift you. You'd hit the marquee on 5. "
+      + "The photographer drops the 6 and gets no move this turn."
+  check_fit(tab, "6 2", 10)
+}
+
+// The sizes begin at a small phone's, either way up, and lie on both sides of each media query.
+fn check_fit(tab: BrowserTab, held_cards: Str, box_count: Int) {
+  var misfits = List<(Int, Int)>(), spills = List<(Int, Int)>()
   for width in [320, 390, 480, 568, 667, 735, 736, 844, 1366] {
     for height in [320, 360, 430, 543, 544, 568, 660, 736, 1000] {
       if max(width, height) < 568 { continue }
       tab.resize(width, height)
       boxes = tab.bounding_boxes(css(".heat, .ledge p, .burner, .again, .held"))
-      expect held(tab) == "4 5 6" and boxes.size == 12
+      expect held(tab) == held_cards and boxes.size == box_count
 
       // The page may be scrolled, as long as one position shows everything.
       top = boxes.min_by(it => it.y)?.y else panic("there are boxes")
       screen = BoundingBox { x: 0.0, y: top, width: F64(width), height: F64(height) }
       if not boxes.all(it => is_inside(it, screen)) { misfits.push((width, height)) }
+
+      (said, room) = (tab.bounding_box(css(".ledge p span")), tab.bounding_box(css(".ledge p")))
+      if not is_inside(said, room) { spills.push((width, height)) }
     }
   }
 
-  expect misfits == []
+  expect (misfits, spills) == ([], [])
 }

@@ -73,6 +73,7 @@ small { max-width: 21rem; color: var(--dim); font-size: 0.9em; text-align: right
 
 @media (width < 46rem) {
   .hand .cards { justify-content: center; gap: 0.7rem }
+  .held { flex-basis: 2.6rem }
   .opponent { grid-template-columns: minmax(0, 1fr) 5.5rem }
 }
 

@@ -132,3 +132,11 @@ test "in the first season, nothing is dropped" {
   expect status(tab) == "Empty grass. You win!" and place_of(tab, "#aftermath") == (10, 0)
   expect held(tab) == "4 6 6 5"
 }
+
+test "a preview says what the next two drifts would hit" {
+  tab = open_tab("/")
+  tab.hover("Burn 2")
+  expect status(tab)
+    == "Burn 2: height 2 at space 3. You'd hit the marquee on 3. "
+      + "The photographer gets 2 possible moves."
+}

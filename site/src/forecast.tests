@@ -101,7 +101,9 @@ test "heat that's due after a certain crash is too late" {
   tab = open_tab("/")
   fly(tab, [3])
   tab.hover("Burn 6")
-  expect status(tab) == "Burn 6: too late to lift you. The photographer gets no move this turn."
+  expect status(tab)
+    == "Burn 6: too late to lift you. You'd hit the marquee on 3. "
+      + "The photographer gets no move this turn."
   expect tab.texts(css(".heat text")) == ["+3", "next turn", "+6", "too late"]
   fly(tab, [6])
   expect status(tab) == "You hit the marquee."

@@ -32,6 +32,12 @@ pub fn preview(position: Game, card: Card) -> Text {
     "height {lifted.height} at space {lifted.space}"
   }
 
+  warning: Text = match board.crash_ahead() {
+    some(crash) if crash.into == :lake => " You'd land in the lake."
+    some(crash) => " You'd hit the {crash.into.name} on {crash.space}."
+    none => ""
+  }
+
   replies = match board.moves().size {
     0 => "no move this turn"
     count => count.with_noun("possible move", "possible moves")
@@ -43,7 +49,7 @@ pub fn preview(position: Game, card: Card) -> Text {
     ""
   }
 
-  "Burn {card}: {effect}. The photographer {drop}gets {replies}."
+  "Burn {card}: {effect}.{warning} The photographer {drop}gets {replies}."
 }
 
 pub fn advice(safe_card: Card?) -> Text {

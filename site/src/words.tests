@@ -8,7 +8,7 @@ fn board_after_this_drift(take attempt: Attempt) -> Board {
   attempt.position.board
 }
 
-test "every preview of the season comes true, unless a move that it warns of causes a crash" {
+test "every preview comes true, unless a move that it warns of causes a crash" {
   set_time_limit(120s)
   for moment in every_moment(Attempt(each(Wedding.all))).filter(it => it.phase == :burning) {
     lit = moment.position.board
@@ -22,6 +22,17 @@ test "every preview of the season comes true, unless a move that it warns of cau
     }
 
     expect describe(lit, none).contains("and {card} too late.") == said.contains("too late")
+
+    var still = copy lit
+    for _ in 0..2 {
+      if still.ending() is none { still = still.after_drift() }
+    }
+
+    if still.ending() is some(hit) and hit != :grass {
+      expect said.contains(" You'd hit the {hit.name} on {still.balloon.space}. ")
+    } else {
+      expect not said.contains("You'd")
+    }
 
     next = board_after_this_drift(moment)
     if next.ending() is none {
@@ -45,4 +56,11 @@ test "at every moment, the description names the cross's place, or has no foreca
     expect said.ends_with("land on {cross}.") == (is_flying and cross <= 10)
     expect said.ends_with("land in the lake.") == (is_flying and cross > 10)
   }
+}
+
+// Seven cards are all gone before the lake is this near.
+test "a preview would warn of the lake too" {
+  party = lawn.Lawn { marquee: 3, couple: 4, band: 5, cake: 6 }
+  position = Game { board: Board(:first, flight.Flight { space: 9, height: 9 }, party), hand: [2] }
+  expect preview(position, 2).contains(" You'd land in the lake. ")
 }

@@ -1,7 +1,7 @@
 // The duel: who holds which cards, and the three steps of a turn.
 pub module
 
-import ./flight { Card, Flight }
+import ./flight { Card, Flight, Place }
 import ./lawn { Ending, Lawn, Piece }
 
 // A hand is dealt from these. The photographer knows the deck, but not which cards were dealt.
@@ -121,6 +121,21 @@ pub fn Board.after_drift(self) -> Board {
 // Whether this turn's drift will end the flight as the lawn stands, so that this turn's card is too
 // late to lift it. The photographer never clears the way.
 pub fn Board.is_last_turn(self) -> Bool { @after_drift().ending() is not none }
+
+pub data Crash { into: Ending, space: Place }
+
+// The crash that the next two drifts would end in as the lawn stands. Once this turn's card is
+// burned, no later one can change those drifts.
+pub fn Board.crash_ahead(self) -> Crash? {
+  spec first = @balloon.after_drift()
+  spec stop = if @lawn.ending(first) is none { first.after_drift() } else { first }
+  claim (result is none) == (@lawn.ending(stop) is none | some(:grass))
+  claim if result is some(crash) { crash.into == @lawn.ending(stop) and crash.space == stop.space }
+
+  last = if @is_last_turn() { @after_drift() } else { @after_drift().after_drift() }
+  into = try last.ending()
+  if into == :grass { none } else { Crash { into, space: last.balloon.space } }
+}
 
 // The moves that the photographer could make now.
 pub fn Board.moves(self) -> List<Move> {
