@@ -1,7 +1,7 @@
 // What's chalked in ahead of the balloon: its path, the heat on its way, and its landing.
 import rules/flight { Lift }
 import rules/game { Board }
-import rules/lawn
+import rules/lawn { Ending }
 import ./chalk/figures { Flame }
 import ./chalk/grid { At }
 
@@ -22,14 +22,25 @@ pub view Forecast(board: Board) {
       <text y="0.35em">"{step.height}"</text>
     </At>
   }
-  <At id="landing" class="yellow" space={@landing}>
-    <path stroke-width="6" d="M-14 -12 L14 13 M15 -13 L-13 13"/>
-    <text class="caption" y="40">"landing"</text>
-  </At>
+  <Cross space={@landing} below={board.under_cross()}/>
   for lift in board.balloon.lifts() {
     turns = lift.space - board.balloon.space
     <Heat lift={lift} turns={turns} is_late={turns == 2 and board.is_last_turn()}/>
   }
+}
+
+// On anything but empty grass, the cross is drawn as a warning sign.
+view Cross(space: Int, below: Ending) {
+  <At id="landing" class={if below == :grass { "yellow" } else { "red" }} space={space}>
+    if below == :grass {
+      <path stroke-width="6" d="M-14 -12 L14 13 M15 -13 L-13 13"/>
+      <text class="caption" y="40">"landing"</text>
+    } else {
+      <path class="sign blank" stroke-width="5" d="M0 -34 L35 27 L-35 26 Z"/>
+      <path stroke-width="6" d="M-9 -3 L9 16 M10 -3 L-9 16"/>
+      <text class="caption" y="48">"{below.name}!"</text>
+    }
+  </At>
 }
 
 // The heat waits in the air over the space where it will arrive, clear of everything on the lawn.

@@ -108,3 +108,25 @@ test "heat that's due after a certain crash is too late" {
   fly(tab, [6])
   expect status(tab) == "You hit the marquee."
 }
+
+test "the cross is a warning sign on anything but empty grass" {
+  tab = open_tab("/")
+  expect tab.is_visible(css("#landing .sign")) and tab.texts(css("#landing")) == ["marquee!"]
+  tab.hover("Burn 4")
+  expect tab.count(css("#landing .sign")) == 0 and tab.texts(css("#landing")) == ["landing"]
+  tab.hover("Burn 5")
+  expect tab.is_visible(css("#landing .sign")) and tab.texts(css("#landing")) == ["couple!"]
+  tab.visit("/?wedding=6")
+  fly(tab, [5, 2, 4, 5, 6, 2])
+  tab.click("Burn 6")
+  expect tab.is_visible(css("#landing .sign")) and tab.texts(css("#landing")) == ["lake!"]
+}
+
+test "on a phone too, the cross warns as soon as someone is moved onto it" {
+  tab = open_tab("/?wedding=31")
+  tab.resize(390, 800)
+  tab.click("Burn 5")
+  expect place_of(tab, "#landing") == (4, 0) and tab.count(css("#landing .sign")) == 0
+  wait(800ms)
+  expect place_of(tab, "#cake") == (4, 0) and tab.bounding_box(css("#landing .sign")).width > 20.0
+}

@@ -17,7 +17,7 @@ test "the picture is described for someone who can't see it" {
   expect tab.attribute(css(".scene"), "aria-label")
     == "Space 3, height 4. Just over the marquee! "
       + "The marquee is on 3, the couple on 5, the band on 2 and the cake on 6. "
-      + "Heat on its way: 3 next turn, and 0 the turn after. With no more, you would land on 5."
+      + "Heat on its way: 3 next turn, and 0 the turn after. With no more, you would land on the couple, on 5."
 }
 
 test "the party moves before the balloon drifts" {

@@ -69,7 +69,12 @@ fn forecast(board: Board) -> Text {
   balloon = board.balloon
   is_late = balloon.heat_in_two_turns > 0 and board.is_last_turn()
   due = if is_late { "too late" } else { "the turn after" }
-  place = if balloon.landing() == flight.lake { "in the lake" } else { "on {balloon.landing()}" }
+  place: Text = match board.under_cross() {
+    :grass => "on {balloon.landing()}"
+    :lake => "in the lake"
+    below => "on the {below.name}, on {balloon.landing()}"
+  }
+
   "Heat on its way: {balloon.heat_next_turn} next turn, and {balloon.heat_in_two_turns} {due}. "
     + "With no more, you would land {place}."
 }

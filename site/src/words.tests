@@ -53,7 +53,15 @@ test "at every moment, the description names the cross's place, or has no foreca
     cross = moment.position.board.balloon.landing()
     is_flying = moment.ending() is none
     expect said.contains("Heat on its way") == is_flying
-    expect said.ends_with("land on {cross}.") == (is_flying and cross <= 10)
+
+    lawn.Lawn { marquee, couple, band, cake } = moment.position.board.lawn
+    things = [("marquee", marquee), ("couple", couple), ("band", band), ("cake", cake)]
+    for (name, space) in things {
+      expect said.ends_with("land on the {name}, on {cross}.") == (is_flying and cross == space)
+    }
+
+    is_grass = cross <= 10 and things.all(it => it.1 != cross)
+    expect said.ends_with("land on {cross}.") == (is_flying and is_grass)
     expect said.ends_with("land in the lake.") == (is_flying and cross > 10)
   }
 }

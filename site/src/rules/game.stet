@@ -122,6 +122,15 @@ pub fn Board.after_drift(self) -> Board {
 // late to lift it. The photographer never clears the way.
 pub fn Board.is_last_turn(self) -> Bool { @after_drift().ending() is not none }
 
+// What the cross is on, as the lawn stands.
+pub fn Board.under_cross(self) -> Ending {
+  spec cross = @balloon.landing()
+  spec taken = [@lawn.marquee, @lawn.couple, @lawn.band, @lawn.cake]
+  claim (result == :grass) == (cross != flight.lake and every space in taken { space != cross })
+
+  @lawn.ending(Flight { space: @balloon.landing(), height: 0 }) else panic("the ground ends a flight")
+}
+
 pub data Crash { into: Ending, space: Place }
 
 // The crash that the next two drifts would end in as the lawn stands. Once this turn's card is
