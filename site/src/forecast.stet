@@ -54,6 +54,9 @@ view Heat(lift: Lift, turns: Int, is_late: Bool) {
   >
     <text class="amount" y="-34">"+{lift.heat}"</text>
     <g transform="translate(0 -72)"><Flame/></g>
+    if is_late {
+      <path class="strike red" d="M-30 -32 L30 -62"/>
+    }
     <text class="caption" y="-118">
       if is_late { "too late" } else if turns == 1 { "next turn" } else { "in 2 turns" }
     </text>

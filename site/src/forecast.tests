@@ -130,3 +130,16 @@ test "on a phone too, the cross warns as soon as someone is moved onto it" {
   wait(800ms)
   expect place_of(tab, "#cake") == (4, 0) and tab.bounding_box(css("#landing .sign")).width > 20.0
 }
+
+test "late heat is struck out in every window, and other heat isn't" {
+  set_time_limit(120s)
+  tab = open_tab("/")
+  fly(tab, [3])
+  tab.focus("Burn 6")
+  for (width, height) in windows {
+    tab.resize(width, height)
+    expect tab.count(css(".heat")) == 2 and tab.count(css(".strike")) == 1
+    (strike, amount) = (tab.bounding_box(css(".strike")), tab.bounding_box(css("#heat-2 .amount")))
+    expect strike.overlaps(amount) and strike.width >= amount.width
+  }
+}
