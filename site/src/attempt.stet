@@ -2,7 +2,7 @@
 // after every event on the page, even in the middle of a turn.
 import rules/flight { Card }
 import rules/game { Board, Game }
-import rules/lawn { Ending, Piece, Space }
+import rules/lawn { Ending, Piece, Space, party_height }
 import rules/photographer
 import rules/solver
 import ./season { Wedding }
@@ -86,6 +86,14 @@ pub fn Attempt.ending(self) -> Ending? {
   claim if @phase == :resting { result == @position.board.ending() }
 
   if @phase == :resting { @position.board.ending() } else { none }
+}
+
+// Whether this piece has been moved under a basket that's too low for it, or is on its way through.
+pub fn Attempt.is_ducking(self, piece: Piece) -> Bool {
+  (balloon, to) = (@position.board.balloon, @position.board.lawn.space_of(piece))
+  if @phase == :resting or balloon.height >= party_height { return false }
+  from = @earlier[@earlier.size - 1].board.lawn.space_of(piece)
+  to == balloon.space or @phase == :replying and from < balloon.space < to
 }
 
 pub fn Attempt.is_choosing(self) -> Bool { @phase == :resting and @position.board.ending() is none }

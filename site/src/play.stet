@@ -2,6 +2,7 @@
 import router
 import rules/flight { Card }
 import rules/game
+import rules/lawn { Piece }
 import rules/solver
 import ./attempt { Attempt, Phase }
 import ./logbook
@@ -78,6 +79,8 @@ pub fn put_back(card: Card) {
 }
 
 pub fn can_burn(card: Card) -> Bool { @current.can_burn(card) }
+
+pub fn is_ducking(piece: Piece) -> Bool { @current.is_ducking(piece) }
 
 pub action burn(card: Card) {
   skip if running

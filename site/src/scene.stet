@@ -2,7 +2,7 @@
 import rules/game
 import rules/lawn { Piece }
 import ./chalk/endings { Aftermath }
-import ./chalk/figures { Balloon, Figure, Flame, Marquee }
+import ./chalk/figures { Balloon, Ducking, Figure, Flame, Marquee }
 import ./chalk/grid { At }
 import ./chalk/scenery { Rulers, Scenery }
 import ./forecast { Forecast, Threats }
@@ -83,7 +83,7 @@ view Party() {
   for piece in Piece.all if not is_hit(play.board.lawn.space_of(piece)) {
     <At id={piece.name} class="glides" space={play.board.lawn.space_of(piece)}>
       <g class.hurrying={play.phase == :replying and play.last_move?.piece == piece}>
-        <Figure piece={piece}/>
+        if play.is_ducking(piece) { <Ducking piece={piece}/> } else { <Figure piece={piece}/> }
       </g>
     </At>
   }

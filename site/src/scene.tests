@@ -68,3 +68,37 @@ test "those rules hide nothing of the highest first preview, in any window" {
       .any(it => it.overlaps(notice))
   }
 }
+
+test "whoever is moved under a leaving basket ducks clear of it, and then gets up" {
+  set_time_limit(120s)
+  (wedding, cards, last, piece, afterward) = each(
+    (3, [5, 1, 6, 1, 6][..], 4, "#couple", (7, 3)),
+    (25, [4, 2, 4][..], 2, "#band", (5, 1)),
+    (23, [3, 5, 2, 2, 4][..], 1, "#cake", (7, 1)),
+  )
+
+  tab = open_tab("/?wedding={wedding}")
+  tab.set_reduced_motion(true)
+  fly(tab, cards)
+  tab.click("Burn {last}")
+  expect tab.count(css(".ducking")) == 0
+  wait(800ms)
+  expect place_of(tab, "#balloon") == (place_of(tab, piece).0, 1)
+  expect tab.count(css(".ducking")) == 1 and tab.is_visible(css("{piece} .ducking"))
+  balloon = tab.bounding_box(css("#balloon"))
+  expect tab.bounding_box(css(piece)).y > balloon.y + balloon.height + 5.0
+  wait(800ms)
+  expect tab.is_visible(css("{piece} .ducking")) and place_of(tab, "#balloon") == afterward
+  wait(800ms)
+  expect tab.count(css(".ducking")) == 0 and tab.is_visible(css(piece))
+}
+
+test "someone who runs on under a low basket ducks until they arrive" {
+  tab = open_tab("/?wedding=34")
+  fly(tab, [3, 3, 6])
+  tab.click("Burn 6")
+  wait(800ms)
+  expect tab.is_visible(css("#couple .ducking")) and place_of(tab, "#balloon") == (4, 1)
+  wait(800ms)
+  expect tab.count(css(".ducking")) == 0 and place_of(tab, "#couple").0 > 4
+}

@@ -9,6 +9,17 @@ pub view Figure(piece: Piece) {
   }
 }
 
+// These all fit under a basket at height 1, and keep to the side that it's leaving.
+pub view Ducking(piece: Piece) {
+  <g class="ducking">
+    match piece {
+      :couple => <DuckingCouple/>
+      :band => <DuckingBand/>
+      :cake => <UnstackedCake/>
+    }
+  </g>
+}
+
 pub view Balloon() {
   <Envelope/>
   <path class="fine" d="M-19 -24 L-13 -64 M19 -24 L13 -64"/>
@@ -121,6 +132,38 @@ view Cake() {
     d="M-20 -50 q5 9 10 0 q5 9 10 0 q5 9 10 0 q5 9 10 0 Z M-10 -65 q5 8 10 0 q5 8 10 0 Z"
   />
   <circle class="red solid" cy="-70" r="2.5"/>
+}
+
+view DuckingCouple() {
+  <Crouch transform="translate(-30 0)"/>
+  <path class="orange" d="M-55 -14 Q-52 -23 -43 -19"/>
+  <Crouch class="blue" transform="translate(16 0)"/>
+  <path class="blue solid fine" d="M-12 -15 L2 -22 L-1 -20 L-4 -27 L-13 -23 L-9 -16"/>
+}
+
+view DuckingBand() {
+  <Drum transform="translate(-66 -11) scale(0.65)"/>
+  <Crouch class="lilac" transform="translate(-28 0)"/>
+  <Crouch class="lilac" transform="translate(16 0)"/>
+}
+
+// Someone on their knees, with an arm over their head.
+view Crouch(...g) {
+  <g ...>
+    <path class="solid" d="M-10 -17 Q2 -31 12 -16 L14 -2 H-6 L-1 -10 Z"/>
+    <g class="white" transform="translate(-18 0)"><Head y={-12}/></g>
+    <path d="M-5 -18 L-10 -26 L-19 -22"/>
+  </g>
+}
+
+// A cake can't kneel, so its tiers are set down side by side.
+view UnstackedCake() {
+  <path class="pink solid" d="M-62 -2 V-19 H-22 V-2 Z M-17 -2 V-18 H13 V-2 Z M18 -2 V-14 H32 V-2 Z"/>
+  <path
+    stroke-width="4"
+    d="M-62 -19 q5 9 10 0 q5 9 10 0 q5 9 10 0 q5 9 10 0 Z M-17 -18 q5 9 10 0 q5 9 10 0 q5 9 10 0 Z M18 -14 q7 9 14 0 Z"
+  />
+  <circle class="red solid" cx="25" cy="-19" r="2.5"/>
 }
 
 view Head(y: Int) {
