@@ -65,15 +65,29 @@ view Heat(lift: Lift, turns: Int, is_late: Bool) {
 
 // An arrow for each move that the photographer could make, marked with the card that it takes.
 pub view Threats(board: Board) {
-  for move in board.moves() key (move.piece, move.card) {
-    moved = board.after_move(move) else continue
-    from = grid.x(board.lawn.space_of(move.piece))
-    to = grid.x(moved.lawn.space_of(move.piece))
-    <Arrow from={from} to={to} label={move.card}/>
+  for threat in threats(board) key (threat.from, threat.to) {
+    <Arrow from={threat.from} to={threat.to} label={threat.card} label_x={threat.label_x}/>
   }
 }
 
-view Arrow(from: Int, to: Int, label: Int) {
+data Threat { card: Int, from: Int, to: Int, label_x: Int }
+
+// When the party runs, two arrows can have the same middle. The longer one's number then steps
+// back.
+fn threats(board: Board) -> List<Threat> {
+  spans = board.moves().filter_map(move => {
+    moved = try board.after_move(move)
+    (move.card, grid.x(board.lawn.space_of(move.piece)), grid.x(moved.lawn.space_of(move.piece)))
+  })
+
+  spans.map(((card, from, to)) => {
+    is_crowded = spans.any(other => other.0 < card and other.1 + other.2 == from + to)
+    setback = 8 + if is_crowded { grid.space_width / 2 } else { 0 }
+    Threat { card, from, to, label_x: (from + to) / 2 + if to > from { -setback } else { setback } }
+  })
+}
+
+view Arrow(from: Int, to: Int, label: Int, label_x: Int) {
   live top = grid.ground + 10
   live dip = 20 + 6 * label
   live back = if to > from { -1 } else { 1 }
@@ -82,7 +96,7 @@ view Arrow(from: Int, to: Int, label: Int) {
   <g class="threat pink">
     <path d="M{from} {@top} C{from} {@top + @dip} {@tip + 30 * @back} {@top + @dip} {@tip} {@top}"/>
     <path d="M{@tip + 14 * @back} {@top + 2} L{@tip} {@top} l{2 * @back} 14"/>
-    <g transform="translate({(from + @tip) / 2} {@top + @dip * 3 / 4})">
+    <g transform="translate({label_x} {@top + @dip * 3 / 4})">
       <circle class="blank fine" r="0.62em"/>
       <text y="0.35em">"{label}"</text>
     </g>

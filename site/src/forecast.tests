@@ -143,3 +143,12 @@ test "late heat is struck out in every window, and other heat isn't" {
     expect strike.overlaps(amount) and strike.width >= amount.width
   }
 }
+
+// On a phone, each number's circle is 47 wide.
+test "no two arrows' numbers overlap, in any preview" {
+  set_time_limit(120s)
+  for moment in every_moment(Attempt(each(Wedding.all))).filter(it => it.phase == :burning) {
+    places = threats(moment.position.board).map(it => it.label_x).sorted()
+    for i in 1..places.size { expect places[i] - places[i - 1] >= 50 }
+  }
+}
