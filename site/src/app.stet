@@ -70,6 +70,9 @@ view Ledge() {
 
   <div class="ledge">
     <p role="status"><span>{@message}</span></p>
+    <div id="unseen" class="sr-only" aria-live="polite">
+      if play.previewed is not none { {words.describe_preview(play.outlook)} }
+    </div>
     <div class="row">
       <button
         class="chalked quiet"

@@ -140,3 +140,27 @@ test "a preview says what the next two drifts would hit" {
     == "Burn 2: height 2 at space 3. You'd hit the marquee on 3. "
       + "The photographer gets 2 possible moves."
 }
+
+test "wedding 31's trap is drawn, and read out for someone who can't see it" {
+  tab = open_tab("/?wedding=31")
+  tab.press("h")
+  expect tab.texts(css(".hinted")) == ["6"]
+  tab.focus("Burn 5")
+  expect place_of(tab, "#landing") == (4, 0) and tab.texts(css(".threat")) == ["5"]
+  expect tab.attribute(css(".threat > path:first-child"), "d")
+    == "M900 530 C900 580 446 580 416 530"
+  expect tab.texts(css("#unseen"))
+    == ["The cross would be on 4. A 5 could move the cake from 9 to 4."]
+}
+
+test "a preview leaves out the moves of the card that would drop" {
+  tab = open_tab("/?wedding=34")
+  fly(tab, [4, 5])
+  tab.hover("Burn 3")
+  expect tab.texts(css(".dropping")) == ["4"] and tab.texts(css(".threat")) == ["3"]
+
+  // The 4 would have taken the couple from 2 to 6.
+  expect place_of(tab, "#couple") == (2, 0)
+  expect tab.texts(css("#unseen"))
+    == ["The cross would be on 6. A 3 could move the cake from 9 to 6."]
+}

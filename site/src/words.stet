@@ -52,6 +52,16 @@ pub fn preview(position: Game, card: Card) -> Text {
   "Burn {card}: {effect}.{warning} The photographer {drop}gets {replies}."
 }
 
+// A preview's cross and arrows, for someone who can't see them. The board has the card burned.
+pub fn describe_preview(board: Board) -> Text {
+  moves = board.moves().filter_map(move => {
+    to = (try board.after_move(move)).lawn.space_of(move.piece)
+    " A {move.card} could move the {move.piece.name} from {board.lawn.space_of(move.piece)} to {to}."
+  })
+
+  "The cross would be {place_of_cross(board)}.{moves.join("")}"
+}
+
 pub fn advice(safe_card: Card?) -> Text {
   card = safe_card else return "No card is sure to work from here. Undo, or hope for a slip."
   "Burn the {card}, and you can still land whatever the photographer does."
@@ -69,14 +79,16 @@ fn forecast(board: Board) -> Text {
   balloon = board.balloon
   is_late = balloon.heat_in_two_turns > 0 and board.is_last_turn()
   due = if is_late { "too late" } else { "the turn after" }
-  place: Text = match board.under_cross() {
-    :grass => "on {balloon.landing()}"
-    :lake => "in the lake"
-    below => "on the {below.name}, on {balloon.landing()}"
-  }
-
   "Heat on its way: {balloon.heat_next_turn} next turn, and {balloon.heat_in_two_turns} {due}. "
-    + "With no more, you would land {place}."
+    + "With no more, you would land {place_of_cross(board)}."
+}
+
+fn place_of_cross(board: Board) -> Text {
+  match board.under_cross() {
+    :grass => "on {board.balloon.landing()}"
+    :lake => "in the lake"
+    below => "on the {below.name}, on {board.balloon.landing()}"
+  }
 }
 
 // What the photographer calls out.
