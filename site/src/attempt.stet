@@ -232,11 +232,56 @@ pub fn Attempt.comeback(self, turn: Int) -> Walk? {
       and lit.after_move(answer)?.lawn.space_of(walk.piece) == walk.to
   }
 
+  spec next = @at(turn + 1)
+  prove follows(next, @earlier[turn], :resting)
+  proof spent_cards_stay(self, turn + 1)
+  proof spent_cards_stay(self, turn)
+  prove not @earlier[turn].hand.is_empty()
+  prove next.board.spent.last() == card
+  proof the_lawn_shows_the_reply(next, @earlier[turn], card)
+
   before = @earlier[turn].board.lawn
   after = (@earlier.get(turn + 1) else @position).board.lawn
   move = try game.move_between(before, after)
   if move.card != @position.board.spent[turn] { return none }
   Walk { piece: move.piece, from: before.space_of(move.piece), to: after.space_of(move.piece) }
+}
+
+// How things stood as a turn began, or how they stand now if it hasn't begun.
+spec fn Attempt.at(self, turn: Int) -> Game { @earlier.get(turn) else @position }
+
+proof fn spent_cards_stay(attempt: Attempt, turn: Int) {
+  require 0 <= turn <= attempt.earlier.size
+  decreases attempt.earlier.size - turn
+
+  spec then = attempt.at(turn).board.spent
+  spec now = attempt.position.board.spent
+  claim then.size <= now.size and every i, card in then { now[i] == card }
+
+  if turn < attempt.earlier.size {
+    spent_cards_stay(attempt, turn + 1)
+    phase = if turn + 1 < attempt.earlier.size { Phase.resting } else { attempt.phase }
+    a_turn_keeps_the_cards(attempt.at(turn + 1), attempt.at(turn), phase)
+  }
+}
+
+// The limit on the spent cards, here and below, tells the prover that a burn has room for one more.
+proof fn a_turn_keeps_the_cards(now: Game, before: Game, phase: Phase) {
+  require follows(now, before, phase) and before.board.spent.size <= flight.lake
+  claim before.board.spent.size <= now.board.spent.size
+  claim every i, card in before.board.spent { now.board.spent[i] == card }
+}
+
+proof fn the_lawn_shows_the_reply(next: Game, before: Game, card: Card) {
+  require follows(next, before, :resting) and before.board.spent.size <= flight.lake
+  require not before.hand.is_empty() and next.board.spent.last() == card
+
+  spec lit = before.after_burn(card).board
+  claim game.move_between(before.board.lawn, next.board.lawn) == photographer.choose(lit)
+  claim lit.lawn == before.board.lawn
+  claim if photographer.choose(lit) is some(move) { lit.after_move(move)?.lawn == next.board.lawn }
+
+  if photographer.choose(lit) is some(move) { game.a_move_can_be_read_from_the_lawn(lit, move) }
 }
 
 // With no cards left, there's no mistake left to make.

@@ -158,7 +158,10 @@ view Crouch(...g) {
 
 // A cake can't kneel, so its tiers are set down side by side.
 view UnstackedCake() {
-  <path class="pink solid" d="M-62 -2 V-19 H-22 V-2 Z M-17 -2 V-18 H13 V-2 Z M18 -2 V-14 H32 V-2 Z"/>
+  <path
+    class="pink solid"
+    d="M-62 -2 V-19 H-22 V-2 Z M-17 -2 V-18 H13 V-2 Z M18 -2 V-14 H32 V-2 Z"
+  />
   <path
     stroke-width="4"
     d="M-62 -19 q5 9 10 0 q5 9 10 0 q5 9 10 0 q5 9 10 0 Z M-17 -18 q5 9 10 0 q5 9 10 0 q5 9 10 0 Z M18 -14 q7 9 14 0 Z"

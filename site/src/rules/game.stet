@@ -30,6 +30,7 @@ pub type Board {
     @held.count(it => it == card) <= @spent.count(it => it == card)
   }
 
+  claim @held.size <= @spent.size
   claim if @season == :second { @held.size <= 2 }
 
 pub data Game { board: Board, hand: List<Card> }
@@ -128,7 +129,8 @@ pub fn Board.under_cross(self) -> Ending {
   spec taken = [@lawn.marquee, @lawn.couple, @lawn.band, @lawn.cake]
   claim (result == :grass) == (cross != flight.lake and every space in taken { space != cross })
 
-  @lawn.ending(Flight { space: @balloon.landing(), height: 0 }) else panic("the ground ends a flight")
+  @lawn.ending(Flight { space: @balloon.landing(), height: 0 })
+    else panic("the ground ends a flight")
 }
 
 pub data Crash { into: Ending, space: Place }
@@ -139,7 +141,9 @@ pub fn Board.crash_ahead(self) -> Crash? {
   spec first = @balloon.after_drift()
   spec stop = if @lawn.ending(first) is none { first.after_drift() } else { first }
   claim (result is none) == (@lawn.ending(stop) is none | some(:grass))
-  claim if result is some(crash) { crash.into == @lawn.ending(stop) and crash.space == stop.space }
+  claim if result is some(crash) {
+    crash.into == @lawn.ending(stop) and crash.space == stop.space
+  }
 
   last = if @is_last_turn() { @after_drift() } else { @after_drift().after_drift() }
   into = try last.ending()
