@@ -21,6 +21,10 @@ pub type Attempt {
   claim makes_up(@position, @wedding.hand)
   claim every before in @earlier { makes_up(before, @wedding.hand) }
 
+  // The wedding's own rules apply throughout.
+  claim @position.board.season == @wedding.season()
+  claim every before in @earlier { before.board.season == @wedding.season() }
+
   // The flight began with the deal, and each turn since has followed from the one before.
   claim @wedding.opens_with(@earlier.first() else @position)
   claim solver.is_winnable(@earlier.first() else @position)
@@ -288,6 +292,73 @@ proof fn the_lawn_shows_the_reply(next: Game, before: Game, card: Card) {
 proof fn coasting_is_blameless(next: Game, before: Game) {
   require follows(next, before, :resting) and solver.is_winnable(before)
   claim if before.hand.is_empty() { solver.is_winnable(next) }
+}
+
+// Each burned card is exactly one of held, used or dropped.
+pub proof fn every_card_is_accounted_for(attempt: Attempt, card: Card) {
+  spec board = attempt.position.board
+  claim copies(board.spent, card)
+    == copies(board.held, card) + attempt.gone(card, attempt.earlier.size)
+  claim if attempt.wedding.number() > 30 { board.held.size <= 2 }
+
+  cards_add_up(attempt, card, attempt.earlier.size)
+}
+
+spec fn copies(cards: [Card], card: Card) -> Int { cards.count(it => it == card) }
+
+// How many of this card were used or dropped on the first so many turns.
+spec fn Attempt.gone(self, card: Card, turns: Int) -> Int {
+  decreases max(turns, 0)
+
+  if turns <= 0 { return 0 }
+  (before, after) = (@at(turns - 1), @at(turns))
+  @gone(card, turns - 1) + used(after, before, card) + dropped(before, card)
+}
+
+// A card was used if someone moved that far.
+spec fn used(now: Game, before: Game, card: Card) -> Int {
+  if any piece: Piece {
+    (now.board.lawn.space_of(piece) - before.board.lawn.space_of(piece)).abs() == card
+  } {
+    1
+  } else {
+    0
+  }
+}
+
+// Only the older of two is dropped, in the second season, and never while coasting.
+spec fn dropped(before: Game, card: Card) -> Int {
+  board = before.board
+  is_third = board.season == :second and board.held.size == 2 and not before.hand.is_empty()
+  if is_third and board.held[0] == card { 1 } else { 0 }
+}
+
+proof fn cards_add_up(attempt: Attempt, card: Card, turns: Int) {
+  require 0 <= turns <= attempt.earlier.size
+  decreases turns
+
+  spec board = attempt.at(turns).board
+  claim copies(board.spent, card) == copies(board.held, card) + attempt.gone(card, turns)
+
+  if turns > 0 {
+    cards_add_up(attempt, card, turns - 1)
+    phase = if turns < attempt.earlier.size { Phase.resting } else { attempt.phase }
+    a_turn_adds_up(attempt.at(turns), attempt.at(turns - 1), phase, card)
+  }
+}
+
+proof fn a_turn_adds_up(now: Game, before: Game, phase: Phase, card: Card) {
+  require follows(now, before, phase) and before.board.spent.size <= flight.lake
+
+  spec burned = copies(now.board.spent, card) - copies(before.board.spent, card)
+  claim copies(before.board.held, card) + burned
+    == copies(now.board.held, card) + used(now, before, card) + dropped(before, card)
+
+  last = now.board.spent.last() else return
+  lit = if before.hand.is_empty() { before } else { before.after_burn(last) }
+  prove copies(before.board.held, card) + burned
+    == copies(lit.board.held, card) + dropped(before, card)
+  prove copies(lit.board.held, card) == copies(now.board.held, card) + used(now, before, card)
 }
 
 // The page never announces an ending and then flies on.
