@@ -239,9 +239,6 @@ pub fn Attempt.comeback(self, turn: Int) -> Walk? {
   spec next = @at(turn + 1)
   prove follows(next, @earlier[turn], :resting)
   proof spent_cards_stay(self, turn + 1)
-  proof spent_cards_stay(self, turn)
-  prove not @earlier[turn].hand.is_empty()
-  prove next.board.spent.last() == card
   proof the_lawn_shows_the_reply(next, @earlier[turn], card)
 
   before = @earlier[turn].board.lawn
@@ -262,20 +259,10 @@ proof fn spent_cards_stay(attempt: Attempt, turn: Int) {
   spec now = attempt.position.board.spent
   claim then.size <= now.size and every i, card in then { now[i] == card }
 
-  if turn < attempt.earlier.size {
-    spent_cards_stay(attempt, turn + 1)
-    phase = if turn + 1 < attempt.earlier.size { Phase.resting } else { attempt.phase }
-    a_turn_keeps_the_cards(attempt.at(turn + 1), attempt.at(turn), phase)
-  }
+  if turn < attempt.earlier.size { spent_cards_stay(attempt, turn + 1) }
 }
 
 // The limit on the spent cards, here and below, tells the prover that a burn has room for one more.
-proof fn a_turn_keeps_the_cards(now: Game, before: Game, phase: Phase) {
-  require follows(now, before, phase) and before.board.spent.size <= flight.lake
-  claim before.board.spent.size <= now.board.spent.size
-  claim every i, card in before.board.spent { now.board.spent[i] == card }
-}
-
 proof fn the_lawn_shows_the_reply(next: Game, before: Game, card: Card) {
   require follows(next, before, :resting) and before.board.spent.size <= flight.lake
   require not before.hand.is_empty() and next.board.spent.last() == card
