@@ -8,6 +8,19 @@ Point at a card to see where it would take you and which moves it would hand ove
 
 It's written in Stet, whose pages are experimental. This one has been tried only in Chromium.
 
+## An open question
+
+**What should happen when a lower start can't be won?** The ticket offers every start down to 5, but SPEC.md says that every deal allows a safe landing against the best play, and 51 of the 115 lower starts don't. Hints and blame rely on that promise too, so it's kept. Such a start isn't offered, and a link to it opens the wedding at its own height.
+
+| From height | No landing is certain at weddings |
+|-|-|
+| 8 | 2, 39 |
+| 7 | 2, 39, 40, 48 |
+| 6 | 7, 8, 11, 21, 23, 36, 43, 46 |
+| 5 | all but 9, 15, 20, 29, 30, 31, 41, 42, 43, 44, 47, 48 and 50 |
+
+The button goes down by just one, as the ticket says, so 13 weddings that start above 5 never offer it, including wedding 2. Six starts that can be won lie below one that can't, and only a link reaches them: 2, 39, 40 and 48 from 6, and 43 and 48 from 5. Should the button skip down to those?
+
 ## The rules
 
 You hold seven cards, from a deck with two each of 1 to 6. The lawn has ten spaces, and then the lake. On each turn:
@@ -25,6 +38,12 @@ Weddings 1 to 30 are the first season, and 31 to 50 the second, which is open fr
 
 Each deal of the second season has a *trap*. That's a turn, reached by safe cards against the page's photographer, on which a 5 or 6 is unsafe, though every reply that doesn't spend that number would leave landing certain.
 
+After a landing, **Fly it lower** starts that wedding one lower than the flight just flown, down to height 5, if a landing is certain from there. Only the starting height changes. A lower start may be easier or harder, may land early, and needs no trap.
+
+- The page says which height a lower flight began from, until you leave it. Restart and "Fly it again" keep that height. "Next wedding" and the list start a wedding at its own.
+- The address names a lower start, as `?wedding=1&height=7`, and such a link needs no earlier landing. The height is ignored unless the link names a wedding, and it's a whole number from 5 up to that wedding's own, from which a landing is certain.
+- A lower flight's ending goes in the album, but its landing doesn't mark the wedding as landed. Nothing else about it is saved.
+
 Where SPEC.md is silent, these were decided:
 
 - "Your landing" is where you'd come down if you burned nothing more and hit nothing on the way. It's marked with a cross, which becomes a warning sign on anything but empty grass.
@@ -35,6 +54,7 @@ Where SPEC.md is silent, these were decided:
 - The photographer tries each move against every hand that you might hold, but is impatient, and can slip. Deals and hints don't count on that: they hold even against someone who sees your hand.
 - The deals are fixed, so `?wedding=12` is the same for everyone. A landing counts even if it took hints or undos.
 - Each season has its own count of landings. "Next wedding" is the next that still needs a landing, in either season.
+- The list of weddings opens with the current one in view, and with the focus on it.
 - The browser keeps your landings, your album and the sound switch, but not a flight in progress.
 
 ## What's proved
