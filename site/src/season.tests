@@ -168,6 +168,18 @@ test "the first season keeps its deals, its rules and the photographer's replies
     == "b1dc6f8b64c7064450ac7a710f2f829b5f8f0bb6dfee5e96e1e4118851ac3cd8"
 }
 
+// This one was taken before there were lower starts.
+test "the second season keeps its deals, its rules and the photographer's replies" {
+  set_time_limit(120s)
+  var digest = Sha256()
+  for wedding in Wedding.all[30..] {
+    for moment in every_moment(Attempt(wedding)) { digest.add(as_line(moment.position)) }
+  }
+
+  expect codec.hex(digest.digest())
+    == "d37b80542720aa14fc87ec6de757b7911e4f5a70bbd648f972320410619c7201"
+}
+
 fn as_line(position: Game) -> Text {
   (board, party) = (position.board, position.board.lawn)
   piles = [position.hand, board.spent, board.held].map(pile => pile.map(it => "{it}").join(""))
