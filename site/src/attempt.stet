@@ -11,6 +11,7 @@ pub type Phase = resting | burning | replying | drifting
 
 pub type Attempt {
   pub readonly wedding: Wedding,
+  pub readonly start_height: Int,
   pub readonly position: Game,
   pub readonly phase: Phase = :resting,
 
@@ -25,8 +26,10 @@ pub type Attempt {
   claim @position.board.season == @wedding.season()
   claim every before in @earlier { before.board.season == @wedding.season() }
 
-  // The flight began with the deal, and each turn since has followed from the one before.
-  claim @wedding.opens_with(@earlier.first() else @position)
+  // The flight began with the deal, of which only the height may be lower, and each turn since has
+  // followed from the one before.
+  claim 5 <= @start_height <= @wedding.height
+  claim @wedding.opens_with(@earlier.first() else @position, @start_height)
   claim solver.is_winnable(@earlier.first() else @position)
   claim every turn in 1..@earlier.size { follows(@earlier[turn], @earlier[turn - 1], :resting) }
   claim if @earlier.last() is some(before) {
@@ -80,8 +83,28 @@ spec fn keeps_time(position: Game, turns: Int) -> Bool {
 
 pub fn Attempt.new(wedding: Wedding) -> Attempt {
   claim result.wedding == wedding and result.earlier.is_empty()
+  claim result.start_height == wedding.height
 
-  Attempt { wedding, position: wedding.deal() }
+  Attempt { wedding, start_height: wedding.height, position: wedding.deal() }
+}
+
+pub fn Attempt.from_height(wedding: Wedding, height: Int) -> Attempt? {
+  claim (result is not none) == wedding.can_start_from(height)
+  claim if result is some(fresh) {
+    fresh.wedding == wedding and fresh.start_height == height and fresh.earlier.is_empty()
+  }
+
+  Attempt { wedding, start_height: height, position: try wedding.deal_from(height) }
+}
+
+// The flight that "Fly it lower" would begin, if it's on offer.
+pub fn Attempt.one_lower(self) -> Attempt? {
+  claim (result is not none) == (@ending() == :grass and @wedding.can_start_from(@start_height - 1))
+  claim if result is some(next) {
+    next.wedding == @wedding and next.start_height == @start_height - 1 and next.earlier.is_empty()
+  }
+
+  if @ending() == :grass { Attempt.from_height(@wedding, @start_height - 1) } else { none }
 }
 
 // A flight is judged only where a drift ends, as it is by the solver. In the middle of a turn,
@@ -114,6 +137,7 @@ pub fn Attempt.burn(edit self, card: Card) -> Bool {
       and @phase == :burning
       and @earlier == old @earlier + [before]
       and @wedding == old @wedding
+      and @start_height == old @start_height
   } else {
     identical(self, old self)
   }
@@ -136,6 +160,7 @@ pub fn Attempt.advance(edit self) {
   }
 
   claim @wedding == old @wedding and @position.hand == old @position.hand
+  claim @start_height == old @start_height
 
   match @phase {
     :resting => {}
@@ -175,6 +200,7 @@ pub fn Attempt.go_back_to(edit self, turn: Int) -> Bool {
       and @phase == :resting
       and @earlier == (old @earlier)[..turn]
       and @wedding == old @wedding
+      and @start_height == old @start_height
   } else {
     identical(self, old self)
   }
@@ -194,6 +220,8 @@ pub fn Attempt.undo(edit self) -> Bool {
     @position == (old @earlier)[burned - 1]
       and @position.board.spent.size == burned - 1
       and @is_choosing()
+      and @wedding == old @wedding
+      and @start_height == old @start_height
   } else {
     identical(self, old self)
   }

@@ -1,4 +1,4 @@
-import ./helpers { every_moment }
+import ./helpers { every_moment, starts_of }
 
 // Burns a card, and lists the phases that are shown before the pilot is next asked.
 fn play_turn(edit attempt: Attempt, card: Card) -> List<Phase> {
@@ -35,10 +35,28 @@ test "there's no going back to a turn of coasting, which would leave nothing to 
   expect not attempt.go_back_to(each(-1, 7, 8, 9))
 }
 
-// The claims are about calls that return, and this shows that none panics in the season.
+test "only a landing leads one lower, and not from 5 or to a start that can't be won" {
+  var attempt = Attempt(:ivy)
+  for card in [5, 2, 5, 6, 3, 3, 2] {
+    expect attempt.one_lower() is none
+    _ = play_turn(edit attempt, card)
+  }
+
+  var lower = attempt.one_lower() else panic("it landed from 6")
+  expect lower == Attempt.from_height(:ivy, 5)
+  for card in [5, 2, 2] { _ = play_turn(edit lower, card) }
+  expect lower.ending() == :grass and lower.one_lower() is none
+
+  for moment in starts_of(:ada).flat_map(it => every_moment(it)) {
+    is_offered = moment.start_height > 6 and moment.ending() == :grass
+    expect (moment.one_lower() is not none) == is_offered
+  }
+}
+
+// The claims are about calls that return, and this shows that none panics from any start.
 test "every possible flight ends, and each crash has a card to blame" {
   set_time_limit(120s)
-  flights = every_moment(Attempt(each(Wedding.all))).filter(it => it.ending() is not none)
+  flights = every_moment(each(starts_of(each(Wedding.all)))).filter(it => it.ending() is not none)
   expect flights.any(it => it.ending() == :grass)
   for flight in flights.filter(it => it.ending() != :grass) {
     turn = flight.blamed_turn() else panic("it crashed")

@@ -1,6 +1,5 @@
 import test_tabs { BoundingBox, BrowserTab, css, open_blank_tab, open_tab, wait }
-import ./attempt { Attempt }
-import ./helpers { every_moment, fly, is_inside, place_of, status, windows }
+import ./helpers { every_moment, fly, is_inside, place_of, starts_of, status, windows }
 import ./season { Wedding }
 
 with test_tabs
@@ -37,10 +36,11 @@ test "heat that will come after the landing is still shown" {
 // A new deal that flies higher needs more sky, and a case in the next test.
 test "no heat is drawn above height 10, and just three weddings get there" {
   set_time_limit(120s)
-  wedding = each(Wedding.all)
-  lifts = every_moment(Attempt(wedding)).flat_map(it => it.position.board.balloon.lifts())
+  start = each(starts_of(each(Wedding.all)))
+  lifts = every_moment(start).flat_map(it => it.position.board.balloon.lifts())
   expect lifts.all(it => it.height <= 10)
-  expect lifts.any(it => it.height == 10) == [12, 18, 22].has(wedding.number())
+  expect lifts.any(it => it.height == 10)
+    == [(12, 8), (18, 8), (22, 9)].has((start.wedding.number(), start.start_height))
 }
 
 test "at the greatest height, the heat and the balloon can be seen in every window" {
@@ -147,7 +147,8 @@ test "late heat is struck out in every window, and other heat isn't" {
 // On a phone, each number's circle is 47 wide.
 test "no two arrows' numbers overlap, in any preview" {
   set_time_limit(120s)
-  for moment in every_moment(Attempt(each(Wedding.all))).filter(it => it.phase == :burning) {
+  for moment in every_moment(each(starts_of(each(Wedding.all))))
+      .filter(it => it.phase == :burning) {
     places = threats(moment.position.board).map(it => it.label_x).sorted()
     for i in 1..places.size { expect places[i] - places[i - 1] >= 50 }
   }

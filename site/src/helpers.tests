@@ -1,6 +1,7 @@
 import test_tabs { BoundingBox, BrowserTab, css, wait }
 import rules/flight
 import ./attempt { Attempt }
+import ./season { Wedding }
 
 // A desktop, a small laptop, a tablet, two phones, and a phone on its side.
 pub const windows = [(1280, 800), (1366, 660), (800, 1000), (390, 800), (320, 570), (800, 360)]
@@ -30,6 +31,12 @@ pub fn fly(tab: BrowserTab, cards: [Int]) {
 pub fn status(tab: BrowserTab) -> Text { tab.texts(css(".ledge [role=status]")).join("") }
 
 pub fn held(tab: BrowserTab) -> Text { tab.texts(css(".held")).join(" ") }
+
+// A wedding from its own height, and from every lower one that's allowed.
+pub fn starts_of(wedding: Wedding) -> List<Attempt> {
+  List.filled_by(wedding.height, i => wedding.height - i)
+    .filter_map(height => Attempt.from_height(wedding, height))
+}
 
 // Every state that the page can be in from here on, whichever cards are burned.
 pub fn every_moment(start: Attempt) -> List<Attempt> {

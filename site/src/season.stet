@@ -4,6 +4,8 @@ import rules/game { Board, Game, Season }
 import rules/lawn { Lawn, Space }
 import rules/solver
 
+pub const lowest_start = 5
+
 pub table Wedding | names: Str | height: Int | marquee: Space | couple: Space | band: Space
     | cake: Space | hand: [Card] {
   ada    | "Ada & Tom"     | 8 | 3 | 5  | 2  | 9  | [2, 2, 3, 4, 5, 6, 6]
@@ -80,12 +82,13 @@ pub fn Wedding.difficulty(self) -> Str {
   }
 }
 
-// Whether this is the position in the wedding's row of the table, with nothing yet played.
-pub spec fn Wedding.opens_with(self, position: Game) -> Bool {
+// Whether this is the position in the wedding's row of the table, but at the given height, with
+// nothing yet played.
+pub spec fn Wedding.opens_with(self, position: Game, height: Int) -> Bool {
   (board, party) = (position.board, position.board.lawn)
   position.hand == @hand
     and board.season == @season()
-    and (board.balloon.space, board.balloon.height) == (1, @height)
+    and (board.balloon.space, board.balloon.height) == (1, height)
     and (board.balloon.heat_next_turn, board.balloon.heat_in_two_turns) == (0, 0)
     and (party.marquee, party.couple, party.band, party.cake) == (@marquee, @couple, @band, @cake)
     and board.spent.is_empty()
@@ -93,11 +96,27 @@ pub spec fn Wedding.opens_with(self, position: Game) -> Bool {
 
 pub fn Wedding.deal(self) -> Game {
   claim solver.is_winnable(result)
-  claim @opens_with(result) and result.hand.size == game.hand_size
+  claim @opens_with(result, @height) and result.hand.size == game.hand_size
   claim result.board.spent.is_empty() and result.board.held.is_empty()
 
+  @deal_from(@height) else panic("every deal has to allow a safe landing")
+}
+
+// Every deal has to allow a safe landing, and from many of the lower heights there's none.
+pub fn Wedding.deal_from(self, height: Int) -> Game? {
+  claim (result is not none) == @can_start_from(height)
+  claim if result is some(dealt) {
+    solver.is_winnable(dealt) and @opens_with(dealt, height) and dealt.hand.size == game.hand_size
+  }
+
+  if not (lowest_start <= height <= @height) { return none }
   party = Lawn { marquee: @marquee, couple: @couple, band: @band, cake: @cake }
-  dealt = Game { board: Board(@season(), Flight { space: 1, height: @height }, party), hand: @hand }
-  if not solver.can_land(dealt) { panic("every deal has to allow a safe landing") }
-  dealt
+  dealt = Game { board: Board(@season(), Flight { space: 1, height }, party), hand: @hand }
+  if solver.can_land(dealt) { dealt } else { none }
+}
+
+pub spec fn Wedding.can_start_from(self, height: Int) -> Bool {
+  5 <= height <= @height and any position: Game {
+    @opens_with(position, height) and solver.is_winnable(position)
+  }
 }

@@ -3,7 +3,7 @@ import sha256 { Sha256 }
 import rules/game { Move, deck }
 import rules/photographer
 import ./attempt { Attempt }
-import ./helpers { every_moment }
+import ./helpers { every_moment, starts_of }
 import ./scout
 
 test "every wedding is dealt seven cards of the deck, and allows a safe landing" {
@@ -11,6 +11,37 @@ test "every wedding is dealt seven cards of the deck, and allows a safe landing"
   expect dealt.hand.size == 7 and dealt.board.ending() is none
   expect dealt.hand.all(card => dealt.hand.count(it => it == card) <= deck.count(it => it == card))
   expect solver.can_land(dealt)
+}
+
+test "a lower start changes nothing but the height" {
+  start = each(starts_of(each(Wedding.all)))
+  (own, height) = (start.wedding.deal(), start.start_height)
+  board = Board(own.board.season, Flight { ..own.board.balloon, height }, own.board.lawn)
+  expect start.position == Game { board, hand: own.hand }
+}
+
+test "a start is from 5 up to the wedding's own height" {
+  for height in [Int.min_value(), -1, 0, 4, 8, 10, Int.max_value()] {
+    expect Wedding.bea.deal_from(height) is none
+  }
+
+  expect Wedding.bea.deal_from(each(5, 6, 7)) is not none
+}
+
+fn refused_from(height: Int) -> List<Int> {
+  Wedding.all
+    .filter(it => height <= it.height and it.deal_from(height) is none)
+    .map(it => it.number())
+}
+
+// README.md lists these for the owner.
+test "51 of the 115 lower starts are refused, since no landing is certain from them" {
+  starts = Wedding.all.flat_map(it => starts_of(it))
+  expect Wedding.all.sum(it => it.height - 5) == 115 and starts.size == 50 + 115 - 51
+  expect refused_from(8) == [2, 39] and refused_from(7) == [2, 39, 40, 48]
+  expect refused_from(6) == [7, 8, 11, 21, 23, 36, 43, 46]
+  expect starts.filter(it => it.start_height == 5).map(it => it.wedding.number())
+    == [9, 15, 20, 29, 30, 31, 41, 42, 43, 44, 47, 48, 50]
 }
 
 test "the first season is numbered from 1 to 30, and the second from 31 to 50" {
@@ -72,8 +103,8 @@ test "wedding 32's trap is the 6 on its sixth turn" {
   expect trapped.after_move(Move { piece: :cake, card: 6 })?.lawn.cake == 9
 }
 
-test "following the hints wins every wedding" {
-  var position = each(Wedding.all).deal()
+test "following the hints wins every wedding, from every start" {
+  var position = each(starts_of(each(Wedding.all))).position
   while position.board.ending() is none {
     lit = if solver.safe_card(position) is some(card) {
       position.after_burn(card)
@@ -117,7 +148,7 @@ fn is_crash(position: Game) -> Bool { position.board.ending() is some(ending) an
 // This would catch knowledge of the deals that was copied into rules/, which no limit can.
 test "on every board of either season, the photographer plays as someone who knows only the deck" {
   set_time_limit(120s)
-  moments = every_moment(Attempt(each(Wedding.all)))
+  moments = every_moment(each(starts_of(each(Wedding.all))))
   burns = moments.filter(it => it.phase == :burning).map(it => it.position)
   coasts = moments.filter_map(it => it.earlier.last()).filter(it => it.hand.is_empty())
   for board in Set.of((burns + coasts).map(it => it.board)) {

@@ -1,5 +1,5 @@
 import ./attempt { Attempt }
-import ./helpers { every_moment }
+import ./helpers { every_moment, starts_of }
 import ./season { Wedding }
 
 fn board_after_this_drift(take attempt: Attempt) -> Board {
@@ -10,7 +10,8 @@ fn board_after_this_drift(take attempt: Attempt) -> Board {
 
 test "every preview comes true, unless a move that it warns of causes a crash" {
   set_time_limit(120s)
-  for moment in every_moment(Attempt(each(Wedding.all))).filter(it => it.phase == :burning) {
+  for moment in every_moment(each(starts_of(each(Wedding.all))))
+      .filter(it => it.phase == :burning) {
     lit = moment.position.board
     card = lit.spent[lit.spent.size - 1]
     before = moment.earlier[moment.earlier.size - 1]
@@ -48,7 +49,7 @@ test "every preview comes true, unless a move that it warns of causes a crash" {
 
 test "at every moment, the description names the cross's place, or has no forecast if it's over" {
   set_time_limit(120s)
-  for moment in every_moment(Attempt(each(Wedding.all))) {
+  for moment in every_moment(each(starts_of(each(Wedding.all)))) {
     said = describe(moment.position.board, moment.ending())
     cross = moment.position.board.balloon.landing()
     is_flying = moment.ending() is none
