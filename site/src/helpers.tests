@@ -30,11 +30,15 @@ pub fn fly(tab: BrowserTab, cards: [Int]) {
 
 pub fn status(tab: BrowserTab) -> Text { tab.texts(css(".ledge [role=status]")).join("") }
 
+// What the page says, and reads out, about a lower start.
+pub fn began(tab: BrowserTab) -> Text { tab.texts(css("[aria-live] .began")).join("") }
+
 pub fn held(tab: BrowserTab) -> Text { tab.texts(css(".held")).join(" ") }
 
 // A wedding from its own height, and from every lower one that's allowed.
 pub fn starts_of(wedding: Wedding) -> List<Attempt> {
-  List.filled_by(wedding.height, i => wedding.height - i)
+  List
+    .filled_by(wedding.height, i => wedding.height - i)
     .filter_map(height => Attempt.from_height(wedding, height))
 }
 

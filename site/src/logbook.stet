@@ -24,10 +24,11 @@ pub fn next_after(number: Int) -> Wedding? {
   remaining.first_where(it => it.number() > number) else try remaining.first()
 }
 
-pub fn record(wedding: Wedding, ending: Ending) {
+pub fn record(wedding: Wedding, ending: Ending, is_lower: Bool) {
   number = wedding.number()
+  counts = ending == :grass and not is_lower
   @saved.change(book => {
-    if ending == :grass and not book.landed.has(number) { book.landed.push(number) }
+    if counts and not book.landed.has(number) { book.landed.push(number) }
     if not book.endings.has(ending) { book.endings.push(ending) }
   })
 }

@@ -1,5 +1,5 @@
 import test_tabs { css, open_blank_tab, open_tab, wait }
-import ./helpers { fly, held, place_of, status }
+import ./helpers { began, fly, held, place_of, status }
 
 with test_tabs
 
@@ -34,6 +34,55 @@ test "a link opens its wedding, and a bad one opens the first" {
   expect open_tab("/?wedding=50").is_visible("(Zelda & Theo)")
   expect open_tab("/?wedding=51").is_visible("(Ada & Tom)")
   expect open_tab("/?wedding=cake").is_visible("(Ada & Tom)")
+}
+
+test "a link opens a lower start, with no earlier landing" {
+  tab = open_tab("/?wedding=9&height=5")
+  expect tab.is_visible("(Bea & Louis)") and status(tab) == "Space 1, height 5."
+  expect began(tab) == "Began from height 5"
+}
+
+// Wedding 1 can't be won from height 5.
+test "a link's height is ignored unless it's a lower start of that wedding" {
+  for height in ["4", "5", "8", "9", "6.5", "low", "", "-7", "99999999999999999999"] {
+    tab = open_tab("/?wedding=1&height={height}")
+    expect status(tab) == "Space 1, height 8." and began(tab) == ""
+  }
+
+  for link in ["/?height=7", "/?wedding=51&height=7"] {
+    expect status(open_tab(link)) == "Space 1, height 8."
+  }
+}
+
+test "a lower landing goes in the album, but doesn't mark the wedding as landed" {
+  tab = open_tab("/?wedding=1&height=7")
+  fly(tab, [5, 2])
+  expect place_of(tab, "#cake") == (7, 0) and place_of(tab, "#band") == (2, 0)
+  fly(tab, [4, 2, 3])
+  expect place_of(tab, "#band") == (4, 0) and place_of(tab, "#aftermath") == (6, 0)
+  expect status(tab) == "Empty grass. You win!" and began(tab) == "Began from height 7"
+  expect tab.is_visible(
+    "You've landed at 0 of the season's 30 weddings. This one counts only from height 8."
+  )
+
+  expect tab.is_visible("Album 1/6")
+  expect tab.stored(:local, "logbook") == `{"landed":[],"endings":["grass"]}`
+  tab.click(css("#diary"))
+  expect tab.is_visible("You've landed at 0 of 30.") and tab.count(css(".landed")) == 0
+  tab.click("Close")
+  tab.click("Next wedding")
+  expect tab.address() == "/?wedding=2" and status(tab) == "Space 1, height 9." and began(tab) == ""
+}
+
+test "a lower flight takes nothing from an old save" {
+  tab = open_blank_tab()
+  tab.store(:local, "logbook", `{"landed":[1,30],"endings":["cake"]}`)
+  tab.visit("/?wedding=1&height=7")
+  fly(tab, [4, 6])
+  tab.click("Fly it again")
+  fly(tab, [5, 2, 4, 2, 3])
+  expect tab.is_visible("You've landed at 2 of the season's 30 weddings.")
+  expect tab.stored(:local, "logbook") == `{"landed":[1,30],"endings":["cake","marquee","grass"]}`
 }
 
 test "the last landing of a season says so, and leads on unless the other is finished too" {

@@ -9,7 +9,7 @@ import ./logbook
 import ./season { Wedding }
 import ./sound
 
-var current = Attempt(opening_wedding())
+var current = opening_attempt()
 
 // The card that the pilot is thinking of burning.
 var considered: Card? = none
@@ -17,6 +17,8 @@ var considered: Card? = none
 pub var wants_hint = false
 
 pub live wedding = @current.wedding
+pub live start_height = @current.start_height
+pub live is_lower = @start_height < @wedding.height
 pub live position = @current.position
 pub live phase = @current.phase
 pub live earlier = @current.earlier
@@ -45,12 +47,14 @@ pub fn start(next: Wedding) {
   router.replace("?wedding={next.number()}")
 }
 
-// The address names the wedding, so that a friend can be sent the same deal.
-fn opening_wedding() -> Wedding {
-  linked = router.query("wedding")?.to_int()
-  if linked is some(number) and season.numbered(number) is some(found) { return found }
-  logbook.next_after(0) else :ada
+// The address names the wedding and any lower start, so that a friend can be sent the same deal.
+fn opening_attempt() -> Attempt {
+  linked = linked_wedding() else return Attempt(logbook.next_after(0) else :ada)
+  height = router.query("height")?.to_int() else return Attempt(linked)
+  Attempt.from_height(linked, height) else Attempt(linked)
 }
+
+fn linked_wedding() -> Wedding? { season.numbered(try router.query("wedding")?.to_int()) }
 
 // Turns are counted from 0.
 pub fn go_back_to(turn: Int) {
@@ -96,7 +100,7 @@ pub action burn(card: Card) {
   }
 
   if @ending is some(ending) {
-    logbook.record(@wedding, ending)
+    logbook.record(@wedding, ending, is_lower: @is_lower)
     sound.finale(ending)
   }
 }

@@ -2,6 +2,7 @@
 // page back after each one.
 import test_tabs { BrowserTab, css, open_blank_tab, wait }
 import rules/game { Board }
+import ./helpers { began, starts_of }
 
 with test_tabs
 
@@ -17,11 +18,21 @@ type Step =
   | choose(Wedding)
 
 // The sound is off, since that would take the tests to Chromium.
-fn open_quietly(opening: Wedding) -> BrowserTab {
+fn open_quietly(opening: Attempt) -> BrowserTab {
   tab = open_blank_tab()
   tab.store(:local, "sound", "false")
-  tab.visit("/?wedding={opening.number()}")
+  tab.visit(address_for(opening))
   tab
+}
+
+fn address_for(model: Attempt) -> Text {
+  own = "/?wedding={model.wedding.number()}"
+  if model.start_height == model.wedding.height { own } else { "{own}&height={model.start_height}" }
+}
+
+fn pick_start(opening: Wedding, place: u8) -> Attempt {
+  starts = starts_of(opening)
+  starts[Int(place) % starts.size]
 }
 
 fn take_step(tab: BrowserTab, edit model: Attempt, step: Step) {
@@ -60,7 +71,7 @@ fn take_step(tab: BrowserTab, edit model: Attempt, step: Step) {
     }
     :restart => {
       tab.press("r")
-      model = Attempt(model.wedding)
+      model = Attempt.from_height(model.wedding, model.start_height) else panic("it began there")
     }
     :choose(next) => {
       tab.click(css("#diary"))
@@ -79,6 +90,9 @@ fn check_page(tab: BrowserTab, model: Attempt) {
     "couple on {party.couple}, the band on {party.band} and the cake on {party.cake}."
   )
   expect tab.is_visible(css(".verdict")) == (model.ending() is not none)
+  expect tab.address() == address_for(model)
+  is_own = model.start_height == model.wedding.height
+  expect began(tab) == if is_own { "" } else { "Began from height {model.start_height}" }
   check_cards(tab, model)
   if model.ending() is none {
     expect description.starts_with("Space {balloon.space}, height {balloon.height}.")
@@ -120,18 +134,26 @@ fn play_turns(tab: BrowserTab, edit model: Attempt, cards: [Card]) {
   }
 }
 
-test "the cards and the heat are all shown after any steps" (opening: Wedding, steps: [Step; 20]) {
+test "the cards and the heat are all shown after any steps" (
+  opening: Wedding,
+  start: u8,
+  steps: [Step; 20],
+) {
   set_time_limit(120s)
-  tab = open_quietly(opening)
-  var model = Attempt(opening)
+  var model = pick_start(opening, start)
+  tab = open_quietly(model)
   for step in steps { take_step(tab, edit model, step) }
 }
 
 // Steps that are drawn at random seldom get far down the lawn.
-test "the cards and the heat are all shown through any flight" (opening: Wedding, picks: [u8; 7]) {
+test "the cards and the heat are all shown through any flight" (
+  opening: Wedding,
+  start: u8,
+  picks: [u8; 7],
+) {
   set_time_limit(120s)
-  tab = open_quietly(opening)
-  var model = Attempt(opening)
+  var model = pick_start(opening, start)
+  tab = open_quietly(model)
   for place in picks {
     for step in [Step.point_at(place), :pick(place), :end_turn] { take_step(tab, edit model, step) }
   }
@@ -141,8 +163,8 @@ test "the cards and the heat are all shown through any flight" (opening: Wedding
 
 test "coasting can be interrupted in any phase, and play goes on from there" {
   set_time_limit(120s)
-  tab = open_quietly(:ada)
   var model = Attempt(:ada)
+  tab = open_quietly(model)
   play_turns(tab, edit model, [4, 2, 5, 2, 6, 6])
   take_step(tab, edit model, :press(3))
   while model.phase != :resting and each(true, false) { take_step(tab, edit model, :end_phase) }

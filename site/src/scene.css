@@ -41,6 +41,19 @@
 
 .notices { position: absolute; inset: 0; container-type: inline-size; pointer-events: none }
 
+/* A lower start leaves this corner of the sky free, unless the photo takes it. */
+.began {
+  position: absolute;
+  top: 0;
+  left: 2%;
+  margin: 0;
+  color: var(--blue);
+  font-size: max(0.8rem, 2.05cqw);
+  line-height: 1;
+}
+
+.stage:has(.snapshot.left) .began { left: auto; right: 2% }
+
 /* This is a wiped patch of sky, above the marquee and beyond the first turn's heat. */
 .new-rules {
   position: absolute;

@@ -20,6 +20,11 @@ pub view Scene() {
       </p>
     }
     <div class="notices" aria-live="polite">
+      if play.is_lower {
+        <p class="began" key={play.start_height}>
+          <span class="sr-only">"Began "</span>"from height {play.start_height}"
+        </p>
+      }
       if play.earlier.is_empty() and play.board.season == :second { <NewRules key={play.wedding}/> }
     </div>
     if play.ending is some(ending) {

@@ -1,4 +1,4 @@
-import test_tabs { css, open_tab, wait }
+import test_tabs { BrowserTab, css, open_tab, wait }
 import ./helpers { fly, is_inside, place_of, windows }
 
 with test_tabs
@@ -101,4 +101,26 @@ test "someone who runs on under a low basket ducks until they arrive" {
   expect tab.is_visible(css("#couple .ducking")) and place_of(tab, "#balloon") == (4, 1)
   wait(800ms)
   expect tab.count(css(".ducking")) == 0 and place_of(tab, "#couple").0 > 4
+}
+
+test "a lower start's height is in the picture, and covers nothing, in any window" {
+  set_time_limit(120s)
+  (wedding, height, cards) = each(
+    (42, 8, List<Int>()[..]),
+    (22, 8, [6, 6, 5][..]),
+    (47, 5, [5, 2, 2][..]),
+    (1, 7, [6, 6, 5, 4, 3, 2, 2][..]),
+  )
+
+  tab = open_tab("/?wedding={wedding}&height={height}")
+  tab.set_reduced_motion(true)
+  fly(tab, cards)
+  wait(5s)
+  for (width, depth) in windows[..] + [(568, 320)] {
+    tab.resize(width, depth)
+    label = tab.bounding_box(css(".began"))
+    expect is_inside(label, tab.bounding_box(css(".stage"))) and label.height >= 12.0
+    expect not tab.bounding_boxes(css(".heat, .step, #balloon, .new-rules, .premise, .snapshot"))
+      .any(it => it.overlaps(label))
+  }
 }

@@ -25,6 +25,9 @@ view Victory() {
     } else {
       "You've landed at {@landings} of the season's {@total} weddings."
     }
+    if play.is_lower and not logbook.has_landed(play.wedding) {
+      " This one counts only from height {play.wedding.height}."
+    }
   </p>
   <div class="row">
     if @next is some(wedding) {

@@ -1,5 +1,5 @@
 import test_tabs { css, open_tab, wait }
-import ./helpers { fly, held, place_of, status }
+import ./helpers { began, fly, held, place_of, status }
 
 with test_tabs
 
@@ -69,4 +69,17 @@ test "no move is named if the photographer waited, or answered with another numb
   fly(tab, [5, 1, 6])
   expect tab.count(css("#old-piece-1")) == 1
   expect tab.texts(css("#blame")) == ["You had a sure landing until you burned the 1 on turn 2."]
+}
+
+test "a lower flight has its own hint and blame, and every way back keeps its height" {
+  tab = open_tab("/?wedding=1&height=7")
+  tab.click("Hint")
+  expect tab.texts(css(".hinted")) == ["5"]
+  fly(tab, [4, 6])
+  expect status(tab) == "You hit the marquee." and place_of(tab, "#aftermath") == (3, 0)
+  expect tab.has_text(css("#blame"), "until you burned the 4 on turn 1.")
+  expect began(tab) == "Began from height 7"
+  tab.click(each("Rub out to turn 1", "Fly it again", "Restart"))
+  expect status(tab) == "Space 1, height 7." and began(tab) == "Began from height 7"
+  expect tab.address() == "/?wedding=1&height=7"
 }
