@@ -3,12 +3,13 @@ import rules/flight { Card, biggest_card }
 import widgets/shortcuts { Command }
 import ./play
 
-pub type Order = burn(Card) | hint | undo | restart
+pub type Order = burn(Card) | hint | undo | restart | lower
 
 pub live commands = List.filled_by(biggest_card, i => burn_command(i + 1)) + [
   Command { id: Order.hint, label: "Hint", keys: "h" },
   Command { id: Order.undo, label: "Undo", keys: "u" },
   Command { id: Order.restart, label: "Restart", keys: "r" },
+  Command { id: Order.lower, label: "Fly it lower, after a landing", keys: "l" },
 ]
 
 var listener = shortcuts.Listener()
@@ -26,5 +27,6 @@ pub fn press(event: KeyEvent) {
     :hint => play.ask_for_hint()
     :undo => play.undo()
     :restart => play.go_back_to(0)
+    :lower => play.fly_lower()
   }
 }

@@ -32,3 +32,22 @@ test "no card is burned behind a dialog, or after a crash" {
 
   expect status(tab) == "You hit the marquee." and held(tab) == "4"
 }
+
+test "L flies lower only after a landing, as does tabbing to the button, and the keys go on working" {
+  tab = open_tab("/?wedding=1&height=7")
+  for key in ["l", "4", "l", "6", "l"] {
+    tab.press(key)
+    wait(3s)
+  }
+
+  expect status(tab) == "You hit the marquee."
+  for key in ["r", "5", "2", "4", "2", "3"] {
+    tab.press(key)
+    wait(3s)
+  }
+
+  for key in each(["l"][..], ["tab", "tab", "enter"][..]) { tab.press(key) }
+  expect status(tab) == "Space 1, height 6."
+  tab.press("6")
+  expect held(tab) == "6"
+}

@@ -27,6 +27,7 @@ pub live ending = @current.ending()
 pub live blamed_turn = @current.blamed_turn()
 pub live comeback = if @blamed_turn is some(turn) { @current.comeback(turn) } else { none }
 pub live is_choosing = @current.is_choosing()
+pub live one_lower = @current.one_lower()
 
 pub live last_move = if @earlier.last() is some(before) {
   game.move_between(before.board.lawn, @board.lawn)
@@ -45,6 +46,13 @@ pub fn start(next: Wedding) {
   interrupt()
   @current = Attempt(next)
   router.replace("?wedding={next.number()}")
+}
+
+pub fn fly_lower() {
+  next = @current.one_lower() else return
+  interrupt()
+  router.replace("?wedding={next.wedding.number()}&height={next.start_height}")
+  @current = next
 }
 
 // The address names the wedding and any lower start, so that a friend can be sent the same deal.

@@ -15,6 +15,7 @@ type Step =
   | end_turn
   | undo
   | restart
+  | lower
   | choose(Wedding)
 
 // The sound is off, since that would take the tests to Chromium.
@@ -73,6 +74,10 @@ fn take_step(tab: BrowserTab, edit model: Attempt, step: Step) {
       tab.press("r")
       model = Attempt.from_height(model.wedding, model.start_height) else panic("it began there")
     }
+    :lower => {
+      tab.press("l")
+      if model.one_lower() is some(next) { model = next }
+    }
     :choose(next) => {
       tab.click(css("#diary"))
       tab.click(css("#wedding-{next.number()}"))
@@ -90,6 +95,7 @@ fn check_page(tab: BrowserTab, model: Attempt) {
     "couple on {party.couple}, the band on {party.band} and the cake on {party.cake}."
   )
   expect tab.is_visible(css(".verdict")) == (model.ending() is not none)
+  expect tab.is_visible("Fly it lower") == (model.one_lower() is not none)
   expect tab.address() == address_for(model)
   is_own = model.start_height == model.wedding.height
   expect began(tab) == if is_own { "" } else { "Began from height {model.start_height}" }
@@ -159,6 +165,7 @@ test "the cards and the heat are all shown through any flight" (
   }
 
   expect model.ending() is not none
+  take_step(tab, edit model, :lower)
 }
 
 test "coasting can be interrupted in any phase, and play goes on from there" {

@@ -2,7 +2,7 @@
 import rules/lawn { Ending }
 import ./logbook
 import ./play
-import ./season { weddings_of }
+import ./season { lowest_start, weddings_of }
 import ./words
 
 pub view Verdict(ending: Ending) {
@@ -33,8 +33,17 @@ view Victory() {
     if @next is some(wedding) {
       <button class="chalked main" autofocus on.click={play.start(wedding)}>"Next wedding"</button>
     }
-    <button class="chalked" on.click={play.go_back_to(0)}>"Fly it again"</button>
+    // On a phone, these two move to the next line together.
+    <div class="row">
+      <button class="chalked" on.click={play.go_back_to(0)}>"Fly it again"</button>
+      if play.one_lower is not none {
+        <button class="chalked" on.click={play.fly_lower()}>"Fly it lower"</button>
+      }
+    </div>
   </div>
+  if play.one_lower is none and play.start_height > lowest_start {
+    <p id="no-lower">"There's no sure landing from height {play.start_height - 1}."</p>
+  }
 }
 
 view Inquest(turn: Int) {

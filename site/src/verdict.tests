@@ -1,5 +1,5 @@
-import test_tabs { css, open_tab, wait }
-import ./helpers { began, fly, held, place_of, status }
+import test_tabs { BoundingBox, css, open_blank_tab, open_tab, wait }
+import ./helpers { began, fly, held, is_inside, place_of, status, windows }
 
 with test_tabs
 
@@ -72,14 +72,101 @@ test "no move is named if the photographer waited, or answered with another numb
 }
 
 test "a lower flight has its own hint and blame, and every way back keeps its height" {
+  set_time_limit(120s)
   tab = open_tab("/?wedding=1&height=7")
   tab.click("Hint")
   expect tab.texts(css(".hinted")) == ["5"]
   fly(tab, [4, 6])
   expect status(tab) == "You hit the marquee." and place_of(tab, "#aftermath") == (3, 0)
   expect tab.has_text(css("#blame"), "until you burned the 4 on turn 1.")
-  expect began(tab) == "Began from height 7"
+  expect began(tab) == "Began from height 7" and not tab.is_visible("Fly it lower")
   tab.click(each("Rub out to turn 1", "Fly it again", "Restart"))
   expect status(tab) == "Space 1, height 7." and began(tab) == "Began from height 7"
   expect tab.address() == "/?wedding=1&height=7"
+}
+
+test "after a landing, the same deal can be flown from one lower, and a reload keeps that" {
+  set_time_limit(120s)
+  tab = open_tab("/")
+  fly(tab, [4, 6, 3, 6, 2, 5, 2])
+  wait(5s)
+  expect place_of(tab, "#aftermath") == (10, 0) and began(tab) == ""
+  tab.click("Fly it lower")
+  if each(false, true) { tab.reload() }
+  expect ["#balloon", "#marquee", "#couple", "#band", "#cake"].map(it => place_of(tab, it))
+    == [(1, 7), (3, 0), (5, 0), (2, 0), (9, 0)]
+  expect tab.texts(css(".burner:not(.gone)")) == ["2", "3", "4", "5", "6"]
+  expect tab.texts(css(".burner.pair")) == ["2", "6"] and held(tab) == ""
+  expect tab.address() == "/?wedding=1&height=7" and began(tab) == "Began from height 7"
+  expect tab.is_disabled("Undo")
+}
+
+test "a lower landing leads lower again, or back to the same height" {
+  set_time_limit(120s)
+  tab = open_tab("/?wedding=1&height=7")
+  fly(tab, [5, 2, 4, 2, 3])
+  tab.click("Fly it again")
+  expect status(tab) == "Space 1, height 7."
+  fly(tab, [5, 2, 4, 2, 3])
+  expect tab.count(css("#no-lower")) == 0
+  tab.click("Fly it lower")
+  expect status(tab) == "Space 1, height 6." and tab.address() == "/?wedding=1&height=6"
+  tab.click("Hint")
+  expect tab.texts(css(".hinted")) == ["6"]
+}
+
+test "a lower flight keeps its season's rules, and none is offered after a landing from 5" {
+  set_time_limit(120s)
+  tab = open_tab("/?wedding=47")
+  fly(tab, [5, 2, 5, 6, 3, 3, 2])
+  wait(5s)
+  expect place_of(tab, "#aftermath") == (9, 0)
+  tab.click("Fly it lower")
+  expect place_of(tab, "#cake") == (10, 0) and place_of(tab, "#band") == (8, 0)
+  fly(tab, [5, 2, 2])
+  expect place_of(tab, "#cake") == (5, 0) and place_of(tab, "#aftermath") == (4, 0)
+  expect status(tab) == "Empty grass. You win!" and not tab.is_visible("Fly it lower")
+
+  tab.visit("/?wedding=31")
+  fly(tab, [6, 4, 5, 2, 4, 2, 6])
+  expect status(tab) == "Empty grass. You win!" and place_of(tab, "#aftermath") == (8, 0)
+  expect not tab.is_visible("Fly it lower") and tab.count(css("#no-lower")) == 0
+}
+
+test "a lower start that can't be won isn't offered, and the page says why" {
+  set_time_limit(120s)
+  (link, lower) = each(("/?wedding=1&height=6", 5), ("/?wedding=2", 8))
+  tab = open_tab(link)
+  while not tab.is_visible("Next wedding") {
+    tab.click("Hint")
+    tab.click(css(".hinted"))
+    wait(6s)
+  }
+
+  tab.press("l")
+  expect tab.address() == link and not tab.is_visible("Fly it lower")
+  expect tab.texts(css("#no-lower")) == ["There's no sure landing from height {lower}."]
+}
+
+test "the three buttons after a landing fit every window, and one tap flies lower" {
+  set_time_limit(120s)
+  tab = open_blank_tab()
+  tab.add_touch_screen()
+  tab.visit("/?wedding=1&height=7")
+  for card in [5, 2, 4, 2, 3] {
+    tab.press("{card}")
+    wait(3s)
+  }
+
+  for (width, height) in windows[..] + [(568, 320), (390, 844)] {
+    tab.resize(width, height)
+    buttons = tab.bounding_boxes(css(".verdict button"))
+    top = tab.bounding_box(css(".stage")).y
+    screen = BoundingBox { x: 0.0, y: top, width: F64(width), height: F64(height) }
+    expect buttons.size == 3 and buttons.all(it => is_inside(it, screen))
+    expect buttons[1].y == buttons[2].y and not tab.overflows_horizontally(css("html"))
+  }
+
+  tab.tap("Fly it lower")
+  expect status(tab) == "Space 1, height 6."
 }
