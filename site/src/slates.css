@@ -8,6 +8,11 @@
 }
 
 .top { display: flex; align-items: center; justify-content: space-between }
+
+/* The list of weddings may open far down, so its Close button comes along. */
+.slate:has(.weddings) { padding-top: 0; scroll-padding-top: 5rem }
+.slate:has(.weddings) .top { position: sticky; top: 0; z-index: 1; padding-block: 0.6rem; background: var(--board) }
+
 h2 { margin: 0; font-size: 1.6em; letter-spacing: 0 }
 p { margin: 0.8rem 0; color: var(--dim) }
 

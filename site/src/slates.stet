@@ -32,6 +32,7 @@ view SeasonList(which: Season, on.choose) {
           class="chalked"
           class.main={wedding == play.wedding}
           class.landed={is_landed}
+          autofocus={wedding == play.wedding}
           on.click={
             play.start(wedding)
             on.choose()
