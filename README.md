@@ -4,13 +4,13 @@ Land a sinking balloon in a card duel with a wedding photographer, who uses the 
 
     stet run    # serves it at http://127.0.0.1:8080
 
-Point at a card to see where it would take you and which moves it would hand over, and click to burn it. With a finger or a stylus, tap once to look and again to burn. The keys are 1 to 6, H for a hint, U to undo and R to restart. Tabbing to a card previews it, and a screen reader is told its cross and its moves. After a crash, the page names the card that threw the landing away. If the photographer answered it by spending that same number, the page also says who moved, from where and to where.
+Point at a card to see where it would take you and which moves it would hand over, and click to burn it. With a finger or a stylus, tap once to look and again to burn. The keys are 1 to 6, H for a hint, U to undo, R to restart and L to fly lower after a landing. Tabbing to a card previews it, and a screen reader is told its cross and its moves. After a crash, the page names the card that threw the landing away. If the photographer answered it by spending that same number, the page also says who moved, from where and to where.
 
 It's written in Stet, whose pages are experimental. This one has been tried only in Chromium.
 
 ## An open question
 
-**What should happen when a lower start can't be won?** The ticket offers every start down to 5, but SPEC.md says that every deal allows a safe landing against the best play, and 51 of the 115 lower starts don't. Hints and blame rely on that promise too, so it's kept. Such a start isn't offered, and a link to it opens the wedding at its own height.
+**What should happen when a lower start can't be won?** The ticket offers every start down to 5, but SPEC.md says that every deal allows a safe landing against the best play, and 51 of the 115 lower starts don't. Hints and blame rely on that promise too, so it's kept. Such a start isn't offered, the page says why, and a link to it opens the wedding at its own height.
 
 | From height | No landing is certain at weddings |
 |-|-|
@@ -54,14 +54,15 @@ Where SPEC.md is silent, these were decided:
 - The photographer tries each move against every hand that you might hold, but is impatient, and can slip. Deals and hints don't count on that: they hold even against someone who sees your hand.
 - The deals are fixed, so `?wedding=12` is the same for everyone. A landing counts even if it took hints or undos.
 - Each season has its own count of landings. "Next wedding" is the next that still needs a landing, in either season.
-- The list of weddings opens with the current one in view, and with the focus on it.
+- The list of weddings opens with the current one in view, and with the focus on it. Its Close button stays in view.
 - The browser keeps your landings, your album and the sound switch, but not a flight in progress.
 
 ## What's proved
 
-The page keeps its flight in one `Attempt`, whose claims hold after every event, in both seasons. That includes the middle of a turn, coasting, an undo and a change of wedding.
+The page keeps its flight in one `Attempt`, whose claims hold after every event, in both seasons and from any start. That includes the middle of a turn, coasting, an undo and a change of wedding.
 
-- **Your hand and your spent cards make up the deal.** A flight begins as its wedding's row says, and each turn follows from the one before by the three steps above, under its own season's rules. You can burn any card that you hold between turns, until the flight ends, and an undo restores just what was there before the last card.
+- **Your hand and your spent cards make up the deal.** A flight begins as its wedding's row says, apart from a lower start's height, and each turn follows from the one before by the three steps above, under its own season's rules. You can burn any card that you hold between turns, until the flight ends, and an undo restores just what was there before the last card.
+- **A lower start changes only the height.** The lawn, the hand and the season's rules are the wedding's own, and no turn, undo or restart changes the height that a flight began from. A start is allowed just when it's from 5 up to the wedding's own height and a landing is certain from it. There's a next, lower flight just after a landing from which one lower is allowed, and it's the same wedding, exactly one lower.
 - **Heat arrives on time.** A card does nothing on the first drift, lifts by exactly its number on the second, and is then gone. The heat on its way is always just that of the cards burned over this space and the one before.
 - **The forecast is what happens.** The cross is on the first space where you'd reach the ground or the lake, on a bare lawn. Once a turn's card is burned, the path's next two steps come true whatever you burn next, and all of it does if you coast, unless you hit something first. The list of heat has each lot once, at its space, and at the height that you'll have there unless it comes too late. If the next drift would end the flight as the lawn stands, it does, whichever reply the photographer picks.
 - **The warnings are right, as the lawn stands.** A crash is foreseen just when the next two drifts end in one, and it's the first. The cross counts as safe just when it's on empty grass.
@@ -73,25 +74,26 @@ The page keeps its flight in one `Attempt`, whose claims hold after every event,
 - **The solver is right** about whether you can land against every reply. So the card that it picks for a hint keeps the landing certain, and it finds one whenever one exists.
 - **Every crash has a turn to blame,** and no landing has. It's the last on which landing was certain, and you burned a card on it. A move is named just when the photographer answered that card with the same number, and it's the move that was made.
 
-The proofs stop at these values, and say nothing of how they're drawn or when the page takes each step. They take the lawn's length, the sinking and the heights to clear from the code, so only tests fix those numbers. They're about calls that return, so a test plays every possible flight of every wedding to show that the rules never panic.
+The proofs stop at these values, and say nothing of how they're drawn or when the page takes each step. They take the lawn's length, the sinking and the heights to clear from the code, so only tests fix those numbers. They're about calls that return, so a test plays every possible flight of every wedding, from every allowed start, to show that the rules never panic.
 
 ## What's checked in other ways
 
-**Every deal allows a safe landing.** That's checked at run time, by the solver, each time one is dealt. A test deals all fifty.
+**Every deal allows a safe landing.** That's checked at run time, by the solver, each time one is dealt, and a lower start that fails is refused. Tests deal all fifty, and try all 115 lower starts.
 
-**Every deal of the second season has a trap.** A test follows every line of safe cards against the page's photographer. None lands before space 6 or before the marquee, at least five deals have a trap on a 6, and at least ten can land before space 10. No two share a hand, and the marquee stands at least twice on each of 3 to 7. They're in order of the odds of picking a safe card blindly on every turn, which is what "easier" means here.
+**Every deal of the second season has a trap,** from its own height. A test follows every line of safe cards against the page's photographer. None lands before space 6 or before the marquee, at least five deals have a trap on a 6, and at least ten can land before space 10. No two share a hand, and the marquee stands at least twice on each of 3 to 7. They're in order of the odds of picking a safe card blindly on every turn, which is what "easier" means here.
 
-**The first season plays as it did before there was a second.** A test compares a digest of every moment of its every flight.
+**From their own heights, all fifty weddings play as they always have.** For each season, a test compares a digest of every moment of its every flight.
 
-**The photographer can't look your hand up.** The deals are fixed, so the table of weddings would give it away. package.stet makes site/src/rules a restricted folder, and the compiler refuses any code there that imports the table or the page's state, or uses the browser. It can't see a deal that's copied in. For that, a test compares the photographer with a plain version that knows only the deck, on every board that either season can reach.
+**The photographer can't look your hand up.** The deals are fixed, so the table of weddings would give it away. package.stet makes site/src/rules a restricted folder, and the compiler refuses any code there that imports the table or the page's state, or uses the browser. It can't see a deal that's copied in. For that, a test compares the photographer with a plain version that knows only the deck, on every board that either season can reach, from any start.
 
 ## What's only tested
 
 - **That your cards, the photographer's and all the heat are shown.** Tests take generated steps on the page and on an `Attempt`, and compare the two after each step and each phase of a turn.
 - **That they can be seen.** In six windows, from a small phone to a desktop, tests measure the heat at its highest and lowest, and the photographer's fullest hand. In 66 sizes, another checks that the highest heat and both players' cards fit on the screen together, though the heading may have to be scrolled away. So do the longest preview and the card that it would drop. A phone leaves out the words over the heat, so there its space shows when it's due, and it's struck out if it's too late.
-- **That a card's preview comes true,** including whether its heat is too late, what you'd hit and which card would drop. A test plays out every burn of both seasons.
-- That the card which is named after a crash was an unsafe one, and that following the hints wins every wedding.
+- **That a card's preview comes true,** including whether its heat is too late, what you'd hit and which card would drop. A test plays out every burn of both seasons, from every start.
+- That the card which is named after a crash was an unsafe one, and that following the hints wins every wedding from every start.
 - That a dropped card still counts as seen, by the comparison with the plain photographer.
+- That the page offers a lower flight, names its height in words and in the address, and doesn't count its landing. That the list opens at the current wedding.
 - Where things are drawn, who ducks and what else is said, touch, keys, links and saving. The tests can't tap with a stylus, so they only check that it's counted as a finger.
 
 Nothing checks the tunes or how the animations look. Tests read the words that a screen reader is given, but none has been tried.
@@ -105,7 +107,7 @@ Nothing checks the tunes or how the animations look. Tests read the words that a
 |-|-|
 | rules/flight, lawn, game | The rules |
 | rules/solver, photographer | Perfect play, and the computer's play |
-| season, scout | The deals, the search that found the first season's, and the survey of their odds and traps |
+| season, scout | The deals and their lower starts, the search that found the first season's, and the survey of their odds and traps |
 | attempt | One flight, a phase at a time |
 | play, logbook, keys, sound | The page's state and pace, and what it saves and hears |
 | app, scene, forecast, cards, verdict, photo, slates, words | The views and their sentences |
