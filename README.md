@@ -59,22 +59,25 @@ Where SPEC.md is silent, these were decided:
 
 ## What's proved
 
-The page keeps its flight in one `Attempt`, whose claims hold after every event, in both seasons and from any start. That includes the middle of a turn, coasting, an undo and a change of wedding.
+These hold in both seasons and from any start, even in the middle of a turn, while coasting, and after an undo or a change of wedding.
 
-- **Your hand and your spent cards make up the deal.** A flight begins as its wedding's row says, apart from a lower start's height, and each turn follows from the one before by the three steps above, under its own season's rules. You can burn any card that you hold between turns, until the flight ends, and an undo restores just what was there before the last card.
-- **A lower start changes only the height.** The lawn, the hand and the season's rules are the wedding's own, and no turn, undo or restart changes the height that a flight began from. A start is allowed just when it's from 5 up to the wedding's own height and a landing is certain from it. There's a next, lower flight just after a landing from which one lower is allowed, and it's the same wedding, exactly one lower.
-- **Heat arrives on time.** A card does nothing on the first drift, lifts by exactly its number on the second, and is then gone. The heat on its way is always just that of the cards burned over this space and the one before.
-- **The forecast is what happens.** The cross is on the first space where you'd reach the ground or the lake, on a bare lawn. Once a turn's card is burned, the path's next two steps come true whatever you burn next, and all of it does if you coast, unless you hit something first. The list of heat has each lot once, at its space, and at the height that you'll have there unless it comes too late. If the next drift would end the flight as the lawn stands, it does, whichever reply the photographer picks.
-- **The warnings are right, as the lawn stands.** A crash is foreseen just when the next two drifts end in one, and it's the first. The cross counts as safe just when it's on empty grass.
-- **The photographer holds only cards that you've spent,** gives up just one for each move, makes only moves that are allowed, and never passes up a crash on the next drift.
-- **In the second season, the photographer never holds more than two cards.** Each burned card is exactly one of held, used or dropped. A third card drops the oldest, and the other two stay in order. Nothing else drops one, and nothing does in the first season.
-- **The photographer's move depends only on what's face up:** the season, the balloon, the lawn, and the spent and held cards.
-- **A move** takes one piece exactly the card's number closer to the cross, and is allowed just when the rules above say so.
-- **You win** exactly when a drift ends on empty grass. You hit something exactly when a drift ends on its space and below its height, and that's the thing that's named. The lake ends a flight at any height, and a flight that has ended never goes on.
-- **The solver is right** about whether you can land against every reply. So the card that it picks for a hint keeps the landing certain, and it finds one whenever one exists.
-- **Every crash has a turn to blame,** and no landing has. It's the last on which landing was certain, and you burned a card on it. A move is named just when the photographer answered that card with the same number, and it's the move that was made.
+- **Your hand and your spent cards make up the deal.** You can burn any card that you hold, between turns, until the flight ends. An undo restores exactly what was there before the last card.
+- **A flight follows the rules.** It begins with its wedding's deal, and each turn takes the three steps above, under its own season's rules.
+- **A lower start changes only the height.** The lawn, the hand and the rules are the wedding's own, and no turn, undo or restart changes the height that a flight began from. A start is allowed exactly when it's from 5 up to the wedding's own height, and a landing is certain from it.
+- **Flying lower takes a landing.** It gives the same wedding from exactly one lower, whenever that start is allowed.
+- **Heat arrives on time.** A card does nothing on the first drift, lifts by exactly its number on the second, and is then gone. There's no other heat.
+- **The forecast is right, unless you hit something first.** The cross is where you'd reach the ground or the lake if you burned nothing more. Once a card is burned, the path's next two steps come true whatever you burn next, and the whole path does if you coast. Each card's heat is listed once, at the space where it's due and, unless it's too late, at the height that you'll have there.
+- **The warnings are right if nobody moves.** A crash is foreseen exactly when the next two drifts would end in one, and it's the first that you'd meet. The cross counts as safe exactly when it's on empty grass, even if something stands in the way. The photographer's move can bring a crash that wasn't foreseen, or clear one that was.
+- **Heat that's called too late never arrives.** If the next drift would end the flight, the page's photographer never clears the way, but may turn a landing into a crash.
+- **The photographer holds only cards that you've spent,** gives up one for each move, makes only moves that are allowed, and never passes up a crash on the next drift.
+- **In the second season, the photographer never holds more than two cards.** A third drops the oldest, and the other two stay in order. No card is dropped in any other way, or in the first season. Each burned card is exactly one of held, used or dropped.
+- **The photographer's move depends only on what's face up:** the season, the balloon, the lawn, and the spent and held cards. That they don't recognize a fixed deal from those is checked in another way, below.
+- **A move** takes one piece exactly the card's number closer to the cross, and is allowed exactly when the rules above say so.
+- **You win** exactly when a drift ends with the basket down on empty grass. You hit something exactly when a drift ends on its space and too low to clear it, and that's the thing that's named. The lake ends a flight at any height, and a flight that has ended never goes on.
+- **A hint keeps the landing certain,** whatever the photographer does. If any card would, the hint finds one.
+- **Every crash has a turn to blame,** and no landing has. It's the last turn on which landing was certain, and you burned a card on it. If the photographer answered with the same number, that move is named, whether or not it caused the crash. No other move is.
 
-The proofs stop at these values, and say nothing of how they're drawn or when the page takes each step. They take the lawn's length, the sinking and the heights to clear from the code, so only tests fix those numbers. They're about calls that return, so a test plays every possible flight of every wedding, from every allowed start, to show that the rules never panic.
+The proofs are about the game's state. They don't cover how it's drawn or worded, which button does what, or when each step is taken. They take the deals, the lawn's length, the sinking and the heights to clear from the code, so only tests check those. Nor do they rule out a panic, so a test plays every possible flight from every allowed start to show that there's none.
 
 ## What's checked in other ways
 
@@ -90,7 +93,7 @@ The proofs stop at these values, and say nothing of how they're drawn or when th
 
 - **That your cards, the photographer's and all the heat are shown.** Tests take generated steps on the page and on an `Attempt`, and compare the two after each step and each phase of a turn.
 - **That they can be seen.** In six windows, from a small phone to a desktop, tests measure the heat at its highest and lowest, and the photographer's fullest hand. In 66 sizes, another checks that the highest heat and both players' cards fit on the screen together, though the heading may have to be scrolled away. So do the longest preview and the card that it would drop. A phone leaves out the words over the heat, so there its space shows when it's due, and it's struck out if it's too late.
-- **That a card's preview comes true,** including whether its heat is too late, what you'd hit and which card would drop. A test plays out every burn of both seasons, from every start.
+- **That a card's preview is right if nobody moves,** including the height, whether its heat is too late, what you'd hit and which card would drop. A test plays out every burn of both seasons, from every start.
 - That the card which is named after a crash was an unsafe one, and that following the hints wins every wedding from every start.
 - That a dropped card still counts as seen, by the comparison with the plain photographer.
 - That the page offers a lower flight, names its height in words and in the address, and doesn't count its landing. That the list opens at the current wedding.
