@@ -8,19 +8,6 @@ Point at a card to see where it would take you and which moves it would hand ove
 
 It's written in Stet, whose pages are experimental. This one has been tried only in Chromium.
 
-## An open question
-
-**What should happen when a lower start can't be won?** The ticket offers every start down to 5, but SPEC.md says that every deal allows a safe landing against the best play, and 51 of the 115 lower starts don't. Hints and blame rely on that promise too, so it's kept. Such a start isn't offered, the page says why, and a link to it opens the wedding at its own height.
-
-| From height | No landing is certain at weddings |
-|-|-|
-| 8 | 2, 39 |
-| 7 | 2, 39, 40, 48 |
-| 6 | 7, 8, 11, 21, 23, 36, 43, 46 |
-| 5 | all but 9, 15, 20, 29, 30, 31, 41, 42, 43, 44, 47, 48 and 50 |
-
-The button goes down by just one, as the ticket says, so 13 weddings that start above 5 never offer it, including wedding 2. Six starts that can be won lie below one that can't, and only a link reaches them: 2, 39, 40 and 48 from 6, and 43 and 48 from 5. Should the button skip down to those?
-
 ## The rules
 
 You hold seven cards, from a deck with two each of 1 to 6. The lawn has ten spaces, and then the lake. On each turn:
@@ -44,10 +31,21 @@ After a landing, **Fly it lower** starts that wedding one lower than the flight 
 - The address names a lower start, as `?wedding=1&height=7`, and such a link needs no earlier landing. The height is ignored unless the link names a wedding, and it's a whole number from 5 up to that wedding's own, from which a landing is certain.
 - A lower flight's ending goes in the album, but its landing doesn't mark the wedding as landed. Nothing else about it is saved.
 
+**A start that can't be won is refused,** since every deal has to allow a safe landing against the best play, and hints and blame rely on that. It isn't offered, the page says why, and a link to it opens the wedding at its own height. That rules out 51 of the 115 lower starts:
+
+| From height | No landing is certain at weddings |
+|-|-|
+| 8 | 2, 39 |
+| 7 | 2, 39, 40, 48 |
+| 6 | 7, 8, 11, 21, 23, 36, 43, 46 |
+| 5 | all but 9, 15, 20, 29, 30, 31, 41, 42, 43, 44, 47, 48 and 50 |
+
+The button goes down by just one, and never skips a refused start. So the six starts that lie below one need a link: 2, 39, 40 and 48 from 6, and 43 and 48 from 5.
+
 Where SPEC.md is silent, these were decided:
 
 - "Your landing" is where you'd come down if you burned nothing more and hit nothing on the way. It's marked with a cross, which becomes a warning sign on anything but empty grass.
-- If, as the lawn stands, a card's next two drifts end in a crash, its preview says what you'd hit first. The lake counts as a crash. Heat that would come too late is struck out.
+- A preview assumes that nobody moves. If a card's next two drifts would then end in a crash, its sentence says what you'd hit first. The lake counts as a crash. Heat that would come too late is struck out.
 - The couple, the band and the cake can't go past the cross, or stop on each other, in the marquee or in the lake. In the first season, they can't pass each other either.
 - You can only hit something where a drift ends. Someone who is moved under a low basket just as it leaves ducks, and isn't hit.
 - With no cards left you coast, and the photographer goes on moving.
