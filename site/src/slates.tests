@@ -1,5 +1,5 @@
 import test_tabs { BoundingBox, css, open_tab, wait }
-import ./helpers { began, fly, held, is_inside, status, windows }
+import ./helpers { began, fly, held, is_inside, place_of, status, windows }
 
 with test_tabs
 
@@ -42,6 +42,25 @@ test "the list starts a wedding at its own height, even the one that's being flo
   expect status(tab) == "Space 1, height 6."
     and tab.address() == "/?wedding=47"
     and began(tab) == ""
+  fly(tab, [5])
+  tab.click(css("#diary"))
+  tab.click(css("#wedding-1"))
+  expect status(tab) == "Space 1, height 8."
+}
+
+test "choosing the wedding that's being flown only closes the list, until the flight ends" {
+  set_time_limit(120s)
+  tab = open_tab("/?wedding=1&height=7")
+  fly(tab, [5, 2])
+  tab.click(css("#diary"))
+  if each(true, false) { tab.press("enter") } else { tab.click(css("#wedding-1")) }
+  expect tab.count(css("dialog")) == 0 and status(tab).starts_with("Space 3, height 4.")
+  expect tab.address() == "/?wedding=1&height=7"
+  fly(tab, [4, 2, 3])
+  expect status(tab) == "Empty grass. You win!" and place_of(tab, "#aftermath") == (6, 0)
+  tab.click(css("#diary"))
+  tab.click(css("#wedding-1"))
+  expect status(tab) == "Space 1, height 8." and tab.address() == "/?wedding=1"
 }
 
 test "the album gains one photo for each kind of ending" {
