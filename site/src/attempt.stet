@@ -97,6 +97,21 @@ pub fn Attempt.from_height(wedding: Wedding, height: Int) -> Attempt? {
   Attempt { wedding, start_height: height, position: try wedding.deal_from(height) }
 }
 
+// Starts a wedding at its own height. It returns false if that wedding is being flown already.
+pub fn Attempt.start(edit self, next: Wedding) -> Bool {
+  // From its first burn until it ends, a flight is given up only for another wedding.
+  spec is_under_way = not (old @position).board.spent.is_empty() and (old self).ending() is none
+  claim result == (next != old @wedding or not is_under_way)
+  claim if result {
+    @wedding == next and @start_height == next.height and @earlier.is_empty()
+  } else {
+    identical(self, old self)
+  }
+
+  self = Attempt(next)
+  true
+}
+
 // The flight that "Fly it lower" would begin, if it's on offer.
 pub fn Attempt.one_lower(self) -> Attempt? {
   claim (result is not none) == (@ending() == :grass and @wedding.can_start_from(@start_height - 1))

@@ -43,8 +43,8 @@ pub live outlook = if @previewed is some(card) { @position.after_burn(card).boar
 pub live hint = if @wants_hint and @is_choosing { solver.safe_card(@position) } else { none }
 
 pub fn start(next: Wedding) {
+  if not @current.start(next) { return }
   interrupt()
-  @current = Attempt(next)
   router.replace("?wedding={next.number()}")
 }
 

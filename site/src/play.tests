@@ -17,6 +17,7 @@ type Step =
   | restart
   | lower
   | choose(Wedding)
+  | choose_current
 
 // The sound is off, since that would take the tests to Chromium.
 fn open_quietly(opening: Attempt) -> BrowserTab {
@@ -81,8 +82,9 @@ fn take_step(tab: BrowserTab, edit model: Attempt, step: Step) {
     :choose(next) => {
       tab.click(css("#diary"))
       tab.click(css("#wedding-{next.number()}"))
-      model = Attempt(next)
+      _ = model.start(next)
     }
+    :choose_current => take_step(tab, edit model, :choose(model.wedding))
   }
 
   check_page(tab, model)
@@ -175,7 +177,12 @@ test "coasting can be interrupted in any phase, and play goes on from there" {
   play_turns(tab, edit model, [4, 2, 5, 2, 6, 6])
   take_step(tab, edit model, :press(3))
   while model.phase != :resting and each(true, false) { take_step(tab, edit model, :end_phase) }
-  for step in [each(Step.undo, :restart, :choose(:lena)), :pick(0), :end_turn, :end_phase] {
+  for step in [
+    each(Step.undo, :restart, :choose(:lena), :choose_current),
+    :pick(0),
+    :end_turn,
+    :end_phase,
+  ] {
     take_step(tab, edit model, step)
   }
 }
