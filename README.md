@@ -53,6 +53,7 @@ Where SPEC.md is silent, these were decided:
 - The deals are fixed, so `?wedding=12` is the same for everyone. A landing counts even if it took hints or undos.
 - Each season has its own count of landings. "Next wedding" is the next that still needs a landing, in either season.
 - The list of weddings opens with the current one in view, and with the focus on it. Its Close button stays in view.
+- From a flight's first burn until it ends, choosing the current wedding only closes the list. With no card burned, even after an undo, or after the end, it starts that wedding at its own height.
 - The browser keeps your landings, your album and the sound switch, but not a flight in progress.
 
 ## What's proved
@@ -63,6 +64,7 @@ These hold in both seasons and from any start, even in the middle of a turn, whi
 - **A flight follows the rules.** It begins with its wedding's deal, and each turn takes the three steps above, under its own season's rules.
 - **A lower start changes only the height.** The lawn, the hand and the rules are the wedding's own, and no turn, undo or restart changes the height that a flight began from. A start is allowed exactly when it's from 5 up to the wedding's own height, and a landing is certain from it.
 - **Flying lower takes a landing.** It gives the same wedding from exactly one lower, whenever that start is allowed.
+- **Choosing the wedding that you're flying changes nothing,** from the first burn until the flight ends. Any other choice starts that wedding afresh, at its own height.
 - **Heat arrives on time.** A card does nothing on the first drift, lifts by exactly its number on the second, and is then gone. There's no other heat.
 - **The forecast is right, unless you hit something first.** The cross is where you'd reach the ground or the lake if you burned nothing more. Once a card is burned, the path's next two steps come true whatever you burn next, and the whole path does if you coast. Each card's heat is listed once, at the space where it's due and, unless it's too late, at the height that you'll have there.
 - **The warnings are right if nobody moves.** A crash is foreseen exactly when the next two drifts would end in one, and it's the first that you'd meet. The cross counts as safe exactly when it's on empty grass, even if something stands in the way. The photographer's move can bring a crash that wasn't foreseen, or clear one that was.

@@ -108,6 +108,7 @@ pub fn Attempt.start(edit self, next: Wedding) -> Bool {
     identical(self, old self)
   }
 
+  if next == @wedding and not @earlier.is_empty() and @ending() is none { return false }
   self = Attempt(next)
   true
 }
