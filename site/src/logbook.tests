@@ -1,5 +1,5 @@
 import test_tabs { css, open_blank_tab, open_tab, wait }
-import ./helpers { began, fly, held, place_of, status }
+import ./helpers { began, fly, held, place_of, refusal, status }
 
 with test_tabs
 
@@ -42,11 +42,38 @@ test "a link opens a lower start, with no earlier landing" {
   expect began(tab) == "Began from height 5"
 }
 
+test "a link to a refused start says so until a card is burned, and the address is put right" {
+  (number, height) = each((2, 8), (39, 7))
+  tab = open_tab("/?wedding={number}&height={height}")
+  expect status(tab) == "Space 1, height 9." and tab.address() == "/?wedding={number}"
+  expect refusal(tab) == "There's no sure landing from height {height}."
+  tab.click("Burn 4")
+  expect refusal(tab) == ""
+  tab.click("Undo")
+  expect refusal(tab) == ""
+}
+
+test "a refusal stays through anything but a burn or another wedding" {
+  tab = open_tab("/?wedding=2&height=8")
+  tab.hover("Burn 4")
+
+  // This hand has no 1.
+  for key in ["1", "h", "u", "r", "l"] { tab.press(key) }
+  for (number, said) in [(2, "There's no sure landing from height 8."), (1, ""), (2, "")] {
+    tab.click(css("#diary"))
+    tab.click(css("#wedding-{number}"))
+    expect refusal(tab) == said
+  }
+}
+
 // Wedding 1 can't be won from height 5.
 test "a link's height is ignored unless it's a lower start of that wedding" {
   for height in ["4", "5", "8", "9", "6.5", "low", "", "-7", "99999999999999999999"] {
     tab = open_tab("/?wedding=1&height={height}")
     expect status(tab) == "Space 1, height 8." and began(tab) == ""
+    if height != "5" {
+      expect refusal(tab) == "" and tab.address() == "/?wedding=1&height={height}"
+    }
   }
 
   for link in ["/?height=7", "/?wedding=51&height=7"] {
