@@ -66,6 +66,24 @@ test "a refusal stays through anything but a burn or another wedding" {
   }
 }
 
+test "a link to any start of any wedding gets that start, or else says why not" {
+  set_time_limit(120s)
+  wedding = each(Wedding.all)
+  own = "/?wedding={wedding.number()}"
+  tab = open_blank_tab()
+  for height in 5..=wedding.height {
+    link = "{own}&height={height}"
+    tab.visit(link)
+    if wedding.deal_from(height) is none {
+      expect status(tab) == "Space 1, height {wedding.height}." and tab.address() == own
+      expect refusal(tab) == "There's no sure landing from height {height}."
+    } else {
+      expect status(tab) == "Space 1, height {height}." and tab.address() == link
+      expect refusal(tab) == ""
+    }
+  }
+}
+
 // Wedding 1 can't be won from height 5.
 test "a link's height is ignored unless it's a lower start of that wedding" {
   for height in ["4", "5", "8", "9", "6.5", "low", "", "-7", "99999999999999999999"] {
