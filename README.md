@@ -29,6 +29,7 @@ After a landing, **Fly it lower** starts that wedding one lower than the flight 
 
 - The page says which height a lower flight began from, until you leave it. Restart and "Fly it again" keep that height. "Next wedding" and the list start a wedding at its own.
 - The address names a lower start, as `?wedding=1&height=7`, and such a link needs no earlier landing. The height is ignored unless the link names a wedding, and it's a whole number from 5 up to that wedding's own, from which a landing is certain.
+- After a link to a refused start, the address names the start that you got, and the page says "There's no sure landing from height 8." until you burn a card or choose another wedding. An undo doesn't bring that back. Any other ignored height is ignored silently, and stays in the address.
 - A lower flight's ending goes in the album, but its landing doesn't mark the wedding as landed. Nothing else about it is saved.
 
 **A start that can't be won is refused,** since every deal has to allow a safe landing against the best play, and hints and blame rely on that. It isn't offered, the page says why, and a link to it opens the wedding at its own height. That rules out 51 of the 115 lower starts:

@@ -95,7 +95,8 @@ test "a link's height is ignored unless it's a lower start of that wedding" {
   }
 
   for link in ["/?height=7", "/?wedding=51&height=7"] {
-    expect status(open_tab(link)) == "Space 1, height 8."
+    tab = open_tab(link)
+    expect status(tab) == "Space 1, height 8." and refusal(tab) == "" and tab.address() == link
   }
 }
 

@@ -6,10 +6,13 @@ import rules/lawn { Piece }
 import rules/solver
 import ./attempt { Attempt, Phase }
 import ./logbook
-import ./season { Wedding }
+import ./season { Wedding, lowest_start }
 import ./sound
 
 var current = opening_attempt()
+
+// The lower start that the link asked for and didn't get, until a burn or another wedding.
+pub var refused_height = opening_refusal(@current)
 
 // The card that the pilot is thinking of burning.
 var considered: Card? = none
@@ -43,24 +46,45 @@ pub live outlook = if @previewed is some(card) { @position.after_burn(card).boar
 pub live hint = if @wants_hint and @is_choosing { solver.safe_card(@position) } else { none }
 
 pub fn start(next: Wedding) {
+  if next != @wedding { @refused_height = none }
   if not @current.start(next) { return }
   interrupt()
-  router.replace("?wedding={next.number()}")
+  show_address()
 }
 
 pub fn fly_lower() {
   next = @current.one_lower() else return
   interrupt()
-  router.replace("?wedding={next.wedding.number()}&height={next.start_height}")
   @current = next
+  show_address()
 }
 
 // The address names the wedding and any lower start, so that a friend can be sent the same deal.
+fn show_address() {
+  if @is_lower {
+    router.replace("?wedding={@wedding.number()}&height={@start_height}")
+  } else {
+    router.replace("?wedding={@wedding.number()}")
+  }
+}
+
+task correct_address {
+  if @refused_height is not none { show_address() }
+}
+
 fn opening_attempt() -> Attempt {
   linked = linked_wedding() else return Attempt(logbook.next_after(0) else :ada)
-  height = router.query("height")?.to_int() else return Attempt(linked)
+  height = linked_height() else return Attempt(linked)
   Attempt.from_height(linked, height) else Attempt(linked)
 }
+
+fn opening_refusal(opening: Attempt) -> Int? {
+  height = try linked_height()
+  is_refused = linked_wedding() is not none and lowest_start <= height < opening.start_height
+  if is_refused { height } else { none }
+}
+
+fn linked_height() -> Int? { router.query("height")?.to_int() }
 
 fn linked_wedding() -> Wedding? { season.numbered(try router.query("wedding")?.to_int()) }
 
@@ -98,6 +122,7 @@ pub action burn(card: Card) {
   skip if running
 
   if not @current.burn(card) { return }
+  @refused_height = none
   @considered = none
   @wants_hint = false
   sound.burner(card)

@@ -42,7 +42,7 @@
 .notices { position: absolute; inset: 0; container-type: inline-size; pointer-events: none }
 
 /* A lower start leaves this corner of the sky free, unless the photo takes it. */
-.began {
+.began, .refused {
   position: absolute;
   top: 0;
   left: 2%;
@@ -53,6 +53,9 @@
 }
 
 .stage:has(.snapshot.left) .began { left: auto; right: 2% }
+
+/* A refused start leaves the balloon at its own height, which may fill the corner. */
+.refused { left: 15% }
 
 /* This is a wiped patch of sky, above the marquee and beyond the first turn's heat. */
 .new-rules {

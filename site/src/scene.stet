@@ -25,6 +25,10 @@ pub view Scene() {
           <span class="sr-only">"Began "</span>"from height {play.start_height}"
         </p>
       }
+      // This is here as the page opens, when only an alert is read out.
+      if play.refused_height is some(height) {
+        <p class="refused" role="alert">{words.refusal(height)}</p>
+      }
       if play.earlier.is_empty() and play.board.season == :second { <NewRules key={play.wedding}/> }
     </div>
     if play.ending is some(ending) {

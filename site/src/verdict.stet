@@ -42,7 +42,7 @@ view Victory() {
     </div>
   </div>
   if play.one_lower is none and play.start_height > lowest_start {
-    <p id="no-lower">"There's no sure landing from height {play.start_height - 1}."</p>
+    <p id="no-lower">{words.refusal(play.start_height - 1)}</p>
   }
 }
 

@@ -67,6 +67,8 @@ pub fn advice(safe_card: Card?) -> Text {
   "Burn the {card}, and you can still land whatever the photographer does."
 }
 
+pub fn refusal(height: Int) -> Text { "There's no sure landing from height {height}." }
+
 // Everything in the picture that matters, for someone who can't see it.
 pub fn describe(board: Board, ending: Ending?) -> Text {
   party = board.lawn
