@@ -122,6 +122,46 @@ test "the cross is a warning sign on anything but empty grass" {
   expect tab.is_visible(css("#landing .sign")) and tab.texts(css("#landing")) == ["lake!"]
 }
 
+test "something in the way is named where it stands, and the cross beyond it isn't safe" {
+  tab = open_tab("/")
+  fly(tab, [3])
+  check_warning(tab, "marquee!", 3, "blocked", 4)
+  expect tab.name_of(css(".scene"))
+    .ends_with("With no more, you would hit the marquee on 3. The cross is on 4.")
+
+  tab.click("Undo")
+  fly(tab, [2])
+  check_warning(tab, "marquee!", 3, "band!", 4)
+  expect tab.name_of(css(".scene"))
+    .ends_with("With no more, you would hit the marquee on 3. The cross is on the band, on 4.")
+
+  tab.click("Undo")
+  fly(tab, [4])
+  expect tab.count(css("#obstacle, #landing .sign")) == 0
+  expect tab.texts(css("#landing")) == ["landing"] and place_of(tab, "#landing") == (4, 0)
+  expect tab.name_of(css(".scene")).ends_with("With no more, you would land on 4.")
+}
+
+test "something in the way is named before any burn, and in a preview, however far ahead it is" {
+  tab = open_tab("/?wedding=43")
+  check_warning(tab, "band!", 3, "blocked", 4)
+  expect tab.name_of(css(".scene")).ends_with("you would hit the band on 3. The cross is on 4.")
+
+  tab.visit("/?wedding=5")
+  tab.hover("Burn 6")
+  check_warning(tab, "cake!", 4, "blocked", 5)
+  expect status(tab) == "Burn 6: height 5 at space 3. The photographer gets no move this turn."
+  warning = "you would hit the cake on 4. The cross would be on 5."
+  expect tab.texts(css("#unseen")) == ["With no more, {warning}"]
+  expect tab.name_of(css(".scene")).ends_with("With the 6 and no more, {warning}")
+}
+
+fn check_warning(tab: BrowserTab, name: Str, space: Int, caption: Str, cross: Int) {
+  expect tab.texts(css("#landing")) == [caption] and tab.is_visible(css("#landing .sign"))
+  expect place_of(tab, "#landing") == (cross, 0)
+  expect tab.texts(css("#obstacle")) == [name] and place_of(tab, "#obstacle").0 == space
+}
+
 test "on a phone too, the cross warns as soon as someone is moved onto it" {
   tab = open_tab("/?wedding=31")
   tab.resize(390, 800)
