@@ -22,7 +22,7 @@ pub view Forecast(board: Board) {
       <text y="0.35em">"{step.height}"</text>
     </At>
   }
-  <Cross space={@landing} below={board.under_cross()}/>
+  <Cross space={@landing} below={board.under_cross()} is_safe={board.is_cross_safe()}/>
   for lift in board.balloon.lifts() {
     turns = lift.space - board.balloon.space
     <Heat lift={lift} turns={turns} is_late={turns == 2 and board.is_last_turn()}/>
@@ -30,9 +30,9 @@ pub view Forecast(board: Board) {
 }
 
 // On anything but empty grass, the cross is drawn as a warning sign.
-view Cross(space: Int, below: Ending) {
-  <At id="landing" class={if below == :grass { "yellow" } else { "red" }} space={space}>
-    if below == :grass {
+view Cross(space: Int, below: Ending, is_safe: Bool) {
+  <At id="landing" class={if is_safe { "yellow" } else { "red" }} space={space}>
+    if is_safe {
       <path stroke-width="6" d="M-14 -12 L14 13 M15 -13 L-13 13"/>
       <text class="caption" y="40">"landing"</text>
     } else {

@@ -1,5 +1,6 @@
 import test_tabs { BoundingBox, BrowserTab, css, wait }
 import rules/flight
+import rules/game { Board }
 import ./attempt { Attempt }
 import ./season { Wedding }
 
@@ -37,6 +38,13 @@ pub fn began(tab: BrowserTab) -> Text { tab.texts(css("[aria-live] .began")).joi
 pub fn refusal(tab: BrowserTab) -> Text { tab.texts(css(".refused[role=alert]")).join("") }
 
 pub fn held(tab: BrowserTab) -> Text { tab.texts(css(".held")).join(" ") }
+
+// Where the flight ends if nothing more is burned and nobody moves.
+pub fn coast(board: Board) -> Board {
+  var coasted = board.after_drift()
+  while coasted.ending() is none { coasted = coasted.after_drift() }
+  coasted
+}
 
 // A wedding from its own height, and from every lower one that's allowed.
 pub fn starts_of(wedding: Wedding) -> List<Attempt> {

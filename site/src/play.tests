@@ -2,7 +2,7 @@
 // page back after each one.
 import test_tabs { BrowserTab, css, open_blank_tab, wait }
 import rules/game { Board }
-import ./helpers { began, starts_of }
+import ./helpers { began, coast, starts_of }
 
 with test_tabs
 
@@ -117,9 +117,9 @@ fn check_cards(tab: BrowserTab, model: Attempt) {
 }
 
 fn check_forecast(tab: BrowserTab, shown: Board) {
-  balloon = shown.balloon
+  (balloon, end) = (shown.balloon, coast(shown))
   for (turns, heat) in [(1, balloon.heat_next_turn), (2, balloon.heat_in_two_turns)] {
-    is_late = balloon.space + turns > last_stop(shown.after_drift())
+    is_late = balloon.space + turns > end.balloon.space
     due: Text = if is_late { "too late" } else if turns == 1 { "next turn" } else { "in 2 turns" }
     labels: List<Text> = if heat == 0 { [] } else { ["+{heat}", due] }
     expect tab.texts(css("#heat-{turns} text")) == labels
@@ -127,12 +127,16 @@ fn check_forecast(tab: BrowserTab, shown: Board) {
 
   aloft = balloon.path().filter(it => not it.is_down())
   expect tab.texts(css(".step")) == aloft.map(it => "{it.height}")
-}
 
-// Where the flight ends if nothing more is burned and nobody moves.
-fn last_stop(take shown: Board) -> Int {
-  while shown.ending() is none { shown = shown.after_drift() }
-  shown.balloon.space
+  // The first thing that the picture names is the one that would end the flight.
+  met = end.ending() else panic("it coasted to the end")
+  named = tab.texts(css("#obstacle, #landing"))
+  if met == :grass {
+    expect named == ["landing"]
+  } else {
+    expect named[0] == "{met.name}!" and not named.has("landing")
+    expect named.size == if end.balloon.space < balloon.landing() { 2 } else { 1 }
+  }
 }
 
 fn play_turns(tab: BrowserTab, edit model: Attempt, cards: [Card]) {

@@ -1,5 +1,5 @@
 import ./attempt { Attempt }
-import ./helpers { every_moment, starts_of }
+import ./helpers { coast, every_moment, starts_of }
 import ./season { Wedding }
 
 fn board_after_this_drift(take attempt: Attempt) -> Board {
@@ -47,23 +47,35 @@ test "every preview comes true, unless a move that it warns of causes a crash" {
   }
 }
 
-test "at every moment, the description names the cross's place, or has no forecast if it's over" {
+test "at every moment, the description names what's in the way and the cross, unless it's over" {
   set_time_limit(120s)
   for moment in every_moment(each(starts_of(each(Wedding.all)))) {
-    said = describe(moment.position.board, moment.ending())
-    cross = moment.position.board.balloon.landing()
+    board = moment.position.board
+    said = describe(board, moment.ending())
     is_flying = moment.ending() is none
-    expect said.contains("Heat on its way") == is_flying
+    expect said.contains("Heat on its way") == is_flying and said.contains("would") == is_flying
+    if not is_flying { continue }
 
-    lawn.Lawn { marquee, couple, band, cake } = moment.position.board.lawn
+    cross = board.balloon.landing()
+    lawn.Lawn { marquee, couple, band, cake } = board.lawn
     things = [("marquee", marquee), ("couple", couple), ("band", band), ("cake", cake)]
-    for (name, space) in things {
-      expect said.ends_with("land on the {name}, on {cross}.") == (is_flying and cross == space)
+    place: Text = match things.first_where(it => it.1 == cross) {
+      some((name, _)) => "on the {name}, on {cross}"
+      none if cross > 10 => "in the lake"
+      none => "on {cross}"
     }
 
-    is_grass = cross <= 10 and things.all(it => it.1 != cross)
-    expect said.ends_with("land on {cross}.") == (is_flying and is_grass)
-    expect said.ends_with("land in the lake.") == (is_flying and cross > 10)
+    previewed = describe_preview(board)
+    stop = coast(board).balloon.space
+    if stop < cross {
+      hit = things.first_where(it => it.1 == stop) else panic("something stopped it")
+      warning = "With no more, you would hit the {hit.0} on {stop}."
+      expect said.ends_with("{warning} The cross is {place}.") and not said.contains("land")
+      expect previewed.starts_with("{warning} The cross would be {place}.")
+    } else {
+      expect said.ends_with("With no more, you would land {place}.")
+      expect previewed.starts_with("The cross would be {place}.")
+    }
   }
 }
 

@@ -133,6 +133,25 @@ pub fn Board.under_cross(self) -> Ending {
     else panic("the ground ends a flight")
 }
 
+// Where the flight would end if nothing more were burned and nobody moved. Whoever is under the
+// basket as it leaves isn't hit.
+spec fn last_stop(party: Lawn, balloon: Flight) -> Flight {
+  decreases flight.lake - balloon.space
+
+  next = balloon.after_drift()
+  if party.ending(next) is none { last_stop(party, next) } else { next }
+}
+
+// Whether the cross may be shown as a safe landing.
+pub fn Board.is_cross_safe(self) -> Bool {
+  spec stop = last_stop(@lawn, @balloon)
+  claim if not @balloon.is_down() {
+    result == (@lawn.ending(stop) == :grass) and (not result or stop.space == @balloon.landing())
+  }
+
+  @under_cross() == :grass
+}
+
 pub data Crash { into: Ending, space: Place }
 
 // The crash that the next two drifts would end in as the lawn stands. Once this turn's card is
