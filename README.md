@@ -45,7 +45,8 @@ The button goes down by just one, and never skips a refused start. So the six st
 
 Where SPEC.md is silent, these were decided:
 
-- "Your landing" is where you'd come down if you burned nothing more and hit nothing on the way. It's marked with a cross, which becomes a warning sign on anything but empty grass.
+- "Your landing" is where you'd come down if you burned nothing more and hit nothing on the way. It's marked with a cross, which becomes a warning sign unless it's on empty grass with nothing in the way.
+- If, as the lawn stands and with no more burns, you'd hit something before the cross, the picture names it where it stands, even on a phone. A screen reader is told what and where, and then where the cross is. A preview does the same with its card burned, however far ahead the hit is. The photographer still moves toward the cross.
 - A preview assumes that nobody moves. If a card's next two drifts would then end in a crash, its sentence says what you'd hit first. The lake counts as a crash. Heat that would come too late is struck out.
 - The couple, the band and the cake can't go past the cross, or stop on each other, in the marquee or in the lake. In the first season, they can't pass each other either.
 - You can only hit something where a drift ends. Someone who is moved under a low basket just as it leaves ducks, and isn't hit.
@@ -68,7 +69,7 @@ These hold in both seasons and from any start, even in the middle of a turn, whi
 - **Choosing the wedding that you're flying changes nothing,** from the first burn until the flight ends. Any other choice starts that wedding afresh, at its own height.
 - **Heat arrives on time.** A card does nothing on the first drift, lifts by exactly its number on the second, and is then gone. There's no other heat.
 - **The forecast is right, unless you hit something first.** The cross is where you'd reach the ground or the lake if you burned nothing more. Once a card is burned, the path's next two steps come true whatever you burn next, and the whole path does if you coast. Each card's heat is listed once, at the space where it's due and, unless it's too late, at the height that you'll have there.
-- **The warnings are right if nobody moves.** A crash is foreseen exactly when the next two drifts would end in one, and it's the first that you'd meet. The cross counts as safe exactly when it's on empty grass, even if something stands in the way. The photographer's move can bring a crash that wasn't foreseen, or clear one that was.
+- **The warnings are right if nobody moves.** A preview's sentence foresees a crash exactly when the next two drifts would end in one, and it's the first that you'd meet. The cross counts as safe exactly when burning nothing more would land you on empty grass there. Something counts as in the way exactly when you'd hit it before the cross, and it's the first that you'd hit. The photographer's move can bring a crash that wasn't foreseen, or clear one that was.
 - **Heat that's called too late never arrives.** If the next drift would end the flight, the page's photographer never clears the way, but may turn a landing into a crash.
 - **The photographer holds only cards that you've spent,** gives up one for each move, makes only moves that are allowed, and never passes up a crash on the next drift.
 - **In the second season, the photographer never holds more than two cards.** A third drops the oldest, and the other two stay in order. No card is dropped in any other way, or in the first season. Each burned card is exactly one of held, used or dropped.
@@ -95,9 +96,10 @@ The proofs are about the game's state. They don't cover how it's drawn or worded
 - **That your cards, the photographer's and all the heat are shown.** Tests take generated steps on the page and on an `Attempt`, and compare the two after each step and each phase of a turn.
 - **That they can be seen.** In six windows, from a small phone to a desktop, tests measure the heat at its highest and lowest, and the photographer's fullest hand. In 66 sizes, another checks that the highest heat and both players' cards fit on the screen together, though the heading may have to be scrolled away. So do the longest preview and the card that it would drop. A phone leaves out the words over the heat, so there its space shows when it's due, and it's struck out if it's too late.
 - **That a card's preview is right if nobody moves,** including the height, whether its heat is too late, what you'd hit and which card would drop. A test plays out every burn of both seasons, from every start.
+- **That the warnings are shown and said.** A test reads the description of every moment of every flight, and of every preview. The generated steps check what the picture names first.
 - That the card which is named after a crash was an unsafe one, and that following the hints wins every wedding from every start.
 - That a dropped card still counts as seen, by the comparison with the plain photographer.
-- That the page offers a lower flight, names its height in words and in the address, and doesn't count its landing. That the list opens at the current wedding.
+- That the page offers a lower flight, names its height in words and in the address, and doesn't count its landing. That a link to any of the 165 starts gets it or says why not. That the list opens at the current wedding.
 - Where things are drawn, who ducks and what else is said, touch, keys, links and saving. The tests can't tap with a stylus, so they only check that it's counted as a finger.
 
 Nothing checks the tunes or how the animations look. Tests read the words that a screen reader is given, but none has been tried.

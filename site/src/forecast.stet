@@ -8,6 +8,7 @@ import ./chalk/grid { At }
 pub view Forecast(board: Board) {
   live path = board.balloon.path()
   live landing = board.balloon.landing()
+  live obstacle = board.obstacle()
   live points = ([board.balloon] + @path).map(it => "{grid.x(it.space)},{grid.y(it.height)}")
 
   <polyline class="path" stroke-dasharray="9 10" points={@points.join(" ")}/>
@@ -21,6 +22,9 @@ pub view Forecast(board: Board) {
       <circle class="blank" r="0.75em"/>
       <text y="0.35em">"{step.height}"</text>
     </At>
+    if @obstacle is some(hit) and hit.space == step.space {
+      <Obstacle thing={hit.into} space={step.space} height={step.height}/>
+    }
   }
   <Cross space={@landing} below={board.under_cross()} is_safe={board.is_cross_safe()}/>
   for lift in board.balloon.lifts() {
@@ -29,7 +33,16 @@ pub view Forecast(board: Board) {
   }
 }
 
-// On anything but empty grass, the cross is drawn as a warning sign.
+// The name goes under the step's number, clear of any heat, unless there's no room above the grass.
+view Obstacle(thing: Ending, space: Int, height: Int) {
+  <At id="obstacle" class="obstacle red" space={space} height={height}>
+    <text y={if height > 1 { "1.8em" } else { "-1.3em" }}>
+      "{thing.name}!"
+    </text>
+  </At>
+}
+
+// Unless it's a safe landing, the cross is drawn as a warning sign.
 view Cross(space: Int, below: Ending, is_safe: Bool) {
   <At id="landing" class={if is_safe { "yellow" } else { "red" }} space={space}>
     if is_safe {
@@ -38,7 +51,9 @@ view Cross(space: Int, below: Ending, is_safe: Bool) {
     } else {
       <path class="sign blank" stroke-width="5" d="M0 -34 L35 27 L-35 26 Z"/>
       <path stroke-width="6" d="M-9 -3 L9 16 M10 -3 L-9 16"/>
-      <text class="caption" y="48">"{below.name}!"</text>
+      <text class="caption" y="48">
+        if below == :grass { "blocked" } else { "{below.name}!" }
+      </text>
     }
   </At>
 }

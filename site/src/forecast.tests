@@ -156,6 +156,19 @@ test "something in the way is named before any burn, and in a preview, however f
   expect tab.name_of(css(".scene")).ends_with("With the 6 and no more, {warning}")
 }
 
+// A phone leaves out the picture's other captions.
+test "the name of what's in the way can be read in every window" {
+  set_time_limit(120s)
+  tab = open_tab("/")
+  tab.focus("Burn 3")
+  for (width, height) in windows {
+    tab.resize(width, height)
+    name = tab.bounding_box(css("#obstacle text"))
+    expect name.height >= 10.0 and is_inside(name, tab.bounding_box(css(".scene")))
+    expect not tab.bounding_boxes(css(".heat, .step text")).any(it => it.overlaps(name))
+  }
+}
+
 fn check_warning(tab: BrowserTab, name: Str, space: Int, caption: Str, cross: Int) {
   expect tab.texts(css("#landing")) == [caption] and tab.is_visible(css("#landing .sign"))
   expect place_of(tab, "#landing") == (cross, 0)

@@ -51,11 +51,13 @@ view NewRules() {
 }
 
 view Picture() {
+  live lit = if play.previewed is none { none } else { some(play.outlook) }
+
   <svg
     class="chalk scene"
     viewBox="0 {grid.top} {grid.width} {grid.depth}"
     role="img"
-    aria-label={words.describe(play.board, play.ending)}
+    aria-label={words.describe(play.board, play.ending, lit: @lit)}
   >
     <Scenery/>
     <Rulers/>

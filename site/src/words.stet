@@ -1,6 +1,6 @@
 // What the page says about a flight.
 import rules/flight { Card }
-import rules/game { Board, Game, Move }
+import rules/game { Board, Crash, Game, Move }
 import rules/lawn { Ending }
 
 pub table headline(ending: Ending) -> Str {
@@ -59,7 +59,8 @@ pub fn describe_preview(board: Board) -> Text {
     " A {move.card} could move the {move.piece.name} from {board.lawn.space_of(move.piece)} to {to}."
   })
 
-  "The cross would be {place_of_cross(board)}.{moves.join("")}"
+  warning: Text = if board.obstacle() is some(hit) { "With no more, {collision(hit)} " } else { "" }
+  "{warning}The cross would be {place_of_cross(board)}.{moves.join("")}"
 }
 
 pub fn advice(safe_card: Card?) -> Text {
@@ -69,21 +70,35 @@ pub fn advice(safe_card: Card?) -> Text {
 
 pub fn refusal(height: Int) -> Text { "There's no sure landing from height {height}." }
 
-// Everything in the picture that matters, for someone who can't see it.
-pub fn describe(board: Board, ending: Ending?) -> Text {
+// Everything in the picture that matters, for someone who can't see it. During a preview, `lit` has
+// its card burned.
+pub fn describe(board: Board, ending: Ending?, lit: Board? = none) -> Text {
   party = board.lawn
   now = "{status(board, ending)} The marquee is on {party.marquee}, the couple on {party.couple}, "
     + "the band on {party.band} and the cake on {party.cake}."
-  if ending is none { "{now} {forecast(board)}" } else { now }
+  if ending is none { "{now} {heat(board)} {forecast(board, lit)}" } else { now }
 }
 
-fn forecast(board: Board) -> Text {
+fn heat(board: Board) -> Text {
   balloon = board.balloon
   is_late = balloon.heat_in_two_turns > 0 and board.is_last_turn()
   due = if is_late { "too late" } else { "the turn after" }
-  "Heat on its way: {balloon.heat_next_turn} next turn, and {balloon.heat_in_two_turns} {due}. "
-    + "With no more, you would land {place_of_cross(board)}."
+  "Heat on its way: {balloon.heat_next_turn} next turn, and {balloon.heat_in_two_turns} {due}."
 }
+
+// A warning that a preview has put in the picture takes the place of the usual forecast.
+fn forecast(board: Board, lit: Board?) -> Text {
+  if lit is some(shown) and shown.obstacle() is some(hit) and shown.spent.last() is some(card) {
+    return "With the {card} and no more, {collision(hit)} The cross would be {place_of_cross(shown)}."
+  }
+
+  match board.obstacle() {
+    some(hit) => "With no more, {collision(hit)} The cross is {place_of_cross(board)}."
+    none => "With no more, you would land {place_of_cross(board)}."
+  }
+}
+
+fn collision(hit: Crash) -> Text { "you would hit the {hit.into.name} on {hit.space}." }
 
 fn place_of_cross(board: Board) -> Text {
   match board.under_cross() {

@@ -76,6 +76,16 @@ test "at every moment, the description names what's in the way and the cross, un
       expect said.ends_with("With no more, you would land {place}.")
       expect previewed.starts_with("The cross would be {place}.")
     }
+
+    if moment.phase == :burning {
+      before = moment.earlier[moment.earlier.size - 1].board
+      during = describe(before, none, lit: board)
+      if stop < cross {
+        expect during.ends_with(" on {stop}. The cross would be {place}.")
+      } else {
+        expect during == describe(before, none)
+      }
+    }
   }
 }
 

@@ -149,10 +149,35 @@ pub fn Board.is_cross_safe(self) -> Bool {
     result == (@lawn.ending(stop) == :grass) and (not result or stop.space == @balloon.landing())
   }
 
-  @under_cross() == :grass
+  @under_cross() == :grass and @obstacle() is none
 }
 
 pub data Crash { into: Ending, space: Place }
+
+// The first thing that the balloon would hit before the cross, as the lawn stands.
+pub fn Board.obstacle(self) -> Crash? {
+  spec stop = last_stop(@lawn, @balloon)
+  claim if not @balloon.is_down() {
+    match result {
+      some(crash) => crash.into == @lawn.ending(stop)
+        and crash.into is not :grass | :lake
+        and crash.space == stop.space
+        and crash.space < @balloon.landing()
+      none => stop.is_down() and stop.space == @balloon.landing()
+    }
+  }
+
+  var step = @balloon.after_drift()
+  while not step.is_down() {
+    invariant stop == if @lawn.ending(step) is none { last_stop(@lawn, step) } else { step }
+    invariant @balloon.is_down() or step.landing() == @balloon.landing()
+
+    if @lawn.ending(step) is some(into) { return Crash { into, space: step.space } }
+    step = step.after_drift()
+  }
+
+  none
+}
 
 // The crash that the next two drifts would end in as the lawn stands. Once this turn's card is
 // burned, no later one can change those drifts.
