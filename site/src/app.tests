@@ -136,6 +136,25 @@ test "so does the longest preview, with the card that it would drop" {
   check_fit(tab, "6 2", 10)
 }
 
+test "in a small, wide window, the picture is big enough to read the heat" {
+  tab = open_tab("/?wedding=1")
+  tab.resize(360, 340)
+  fly(tab, [4])
+  expect tab.bounding_box(css(".scene")).width >= 260.0
+  expect tab.texts(css(".amount")) == ["+4"] and place_of(tab, "#heat-1").0 == 3
+  expect tab.bounding_box(css(".amount")).height >= 14.0
+}
+
+test "in a small, wide window, the second season's rules leave the heading and the height clear" {
+  tab = open_tab("/?wedding=39&height=6")
+  for (width, height) in [(412, 400), (455, 220), (320, 256)] {
+    tab.resize(width, height)
+    rules = tab.bounding_box(css(".new-rules"))
+    expect rules.y >= 0.0 and tab.bounding_box(css(".scene")).width >= 260.0
+    expect not tab.bounding_boxes(css("h1, #diary, .began")).any(it => it.overlaps(rules))
+  }
+}
+
 // The sizes begin at a small phone's, either way up, and lie on both sides of each media query.
 fn check_fit(tab: BrowserTab, held_cards: Str, box_count: Int) {
   var misfits = List<(Int, Int)>(), spills = List<(Int, Int)>()
