@@ -155,6 +155,64 @@ test "in a small, wide window, the second season's rules leave the heading and t
   }
 }
 
+// Between them, these show everything that's written on the board, each at its most crowded.
+test "in any window, the picture is 260 wide, and no words cover others or lie out of reach" {
+  set_time_limit(120s)
+  (link, cards, previewed) = each(
+    ("7&height=6", List<Int>()[..], 0),
+    ("39&height=6", List<Int>()[..], 0),
+    ("39&height=7", List<Int>()[..], 6),
+    ("1", [5][..], 2),
+    ("31", [6, 6, 2][..], 5),
+    ("47&height=5", [5, 2, 2][..], 0),
+    ("31", [5, 2, 6][..], 0),
+  )
+
+  tab = open_blank_tab()
+  tab.add_touch_screen()
+  tab.set_reduced_motion(true)
+  tab.visit("/?wedding={link}")
+  for card in cards {
+    tab.press("{card}")
+    wait(3s)
+  }
+
+  if previewed > 0 { tab.tap("Burn {previewed}") }
+  var faults = List<Text>()
+  for width in [320, 360, 455, 547, 548, 600, 735, 736, 1366] {
+    for height in [220, 256, 340, 400, 543, 544, 800] {
+      tab.resize(width, height)
+      if fault_in(tab, width) is some(fault) { faults.push("{width} by {height}: {fault}") }
+    }
+  }
+
+  expect faults == []
+}
+
+const prose = "h1, header button, .premise, .began, .refused, .new-rules p, .snapshot, "
+  + ".ledge span, .ledge button, .duel p, .duel small, .duel h2, .duel b, .again, .verdict button"
+
+fn fault_in(tab: BrowserTab, width: Int) -> Text? {
+  if tab.bounding_box(css(".scene")).width < 260.0 { return "the picture is too small" }
+  if tab.overflows_horizontally(css("html")) { return "it scrolls sideways" }
+
+  // The box of a chalked word has room above and below its letters.
+  chalked = tab.bounding_boxes(css(".scene text"))
+    .map(it => BoundingBox { ..it, y: it.y + it.height * 0.2, height: it.height * 0.6 })
+  boxes = tab.bounding_boxes(css(prose)) + chalked
+  top = tab.bounding_box(css("main")).y
+  for i, box in boxes {
+    // The page scrolls down to whatever is below, but not up or sideways.
+    is_in_reach = box.y >= top and box.x >= 0.0 and box.x + box.width <= F64(width)
+    if not is_in_reach { return "the words at {box.x}, {box.y} are out of reach" }
+    if boxes[..i].any(it => it.overlaps(box)) {
+      return "the words at {box.x}, {box.y} cover others"
+    }
+  }
+
+  none
+}
+
 // The sizes begin at a small phone's, either way up, and lie on both sides of each media query.
 fn check_fit(tab: BrowserTab, held_cards: Str, box_count: Int) {
   var misfits = List<(Int, Int)>(), spills = List<(Int, Int)>()

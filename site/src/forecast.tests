@@ -197,12 +197,13 @@ test "late heat is struck out in every window, and other heat isn't" {
   }
 }
 
-// On a phone, each number's circle is 47 wide.
-test "no two arrows' numbers overlap, in any preview" {
+// On a phone, each number's circle is 47 wide, and the lawn's widest number is 36.
+test "no arrow's number overlaps another, or the lawn's, in any preview" {
   set_time_limit(120s)
   for moment in every_moment(each(starts_of(each(Wedding.all))))
       .filter(it => it.phase == :burning) {
     places = threats(moment.position.board).map(it => it.label_x).sorted()
     for i in 1..places.size { expect places[i] - places[i - 1] >= 50 }
+    expect places.all(it => 42 <= it % 100 <= 58)
   }
 }

@@ -18,7 +18,7 @@ test "the list opens with the current wedding in view, and Close too" {
   number = each(1, 28, 47, 50)
   tab = open_tab("/?wedding={number}")
   tab.set_reduced_motion(true)
-  for (width, height) in windows[..] + [(390, 844)] {
+  for (width, height) in windows[..] + [(390, 844), (320, 220)] {
     tab.resize(width, height)
     tab.click(css("#diary"))
     screen = BoundingBox { x: 0.0, y: 0.0, width: F64(width), height: F64(height) }
