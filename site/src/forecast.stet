@@ -85,21 +85,36 @@ pub view Threats(board: Board) {
   }
 }
 
-data Threat { card: Int, from: Int, to: Int, label_x: Int }
+data Threat { card: Int, from: Int, to: Int, label_x: Int = 0 }
 
-// When the party runs, two arrows can have the same middle. The longer one's number then steps
-// back.
+// Each arrow's number goes between two spaces, clear of the lawn's numbers. The shortest arrows
+// choose first, and take the free gap that's nearest their middle.
 fn threats(board: Board) -> List<Threat> {
-  spans = board.moves().filter_map(move => {
-    moved = try board.after_move(move)
-    (move.card, grid.x(board.lawn.space_of(move.piece)), grid.x(moved.lawn.space_of(move.piece)))
+  var arrows = board.moves().filter_map(move => {
+    to = grid.x((try board.after_move(move)).lawn.space_of(move.piece))
+    Threat { card: move.card, from: grid.x(board.lawn.space_of(move.piece)), to }
   })
 
-  spans.map(((card, from, to)) => {
-    is_crowded = spans.any(other => other.0 < card and other.1 + other.2 == from + to)
-    setback = 8 + if is_crowded { grid.space_width / 2 } else { 0 }
-    Threat { card, from, to, label_x: (from + to) / 2 + if to > from { -setback } else { setback } }
-  })
+  var taken = List<Int>()
+  for card in 1..=flight.biggest_card {
+    for edit arrow in arrows {
+      if arrow.card != card { continue }
+      arrow.label_x = gaps_under(arrow).first_where(gap => not taken.has(gap))
+        else panic("no deal crowds its arrows that much")
+      taken.push(arrow.label_x)
+    }
+  }
+
+  arrows
+}
+
+// The middle one comes first. Each is set back a little, as the arrow's tip is.
+fn gaps_under(arrow: Threat) -> List<Int> {
+  way = if arrow.to > arrow.from { 1 } else { -1 }
+  List
+    .filled_by(arrow.card, i => grid.x(i) + grid.space_width / 2)
+    .sorted_by(along => (2 * along - grid.x(arrow.card)).abs())
+    .map(along => arrow.from + way * (along - 8))
 }
 
 view Arrow(from: Int, to: Int, label: Int, label_x: Int) {
