@@ -61,16 +61,22 @@ h1 { margin: 0; font-size: clamp(1.7rem, 4vw, 2.4rem); letter-spacing: 0; rotate
 /* A phone on its side has no room for the cards under the picture, so they go beside it. */
 @media (orientation: landscape) and ((width < 46rem) or (height < 34rem)) {
   main {
-    grid-template-columns: minmax(0, 1fr) max(16rem, 36%);
+    grid-template-columns: minmax(calc(260px - 1rem), 1fr) minmax(0, max(16rem, 36%));
     align-content: start;
     column-gap: 1rem;
     padding-block: 0;
     font-size: 0.9rem;
   }
 
-  h1 { font-size: 1.3rem }
+  h1 { font-size: 1.3rem; transform-origin: right }
   header, .ledge { grid-column: 1 / -1 }
   .ledge { margin: 0; border: none }
   .ledge p { flex-basis: 14rem }
   .duel { grid-area: 2 / 2; grid-template-columns: minmax(0, 1fr); align-content: start; gap: 1.2rem }
+}
+
+/* Here they'd leave the picture under 260 pixels wide, so they go just below it. */
+@media (orientation: landscape) and (width < calc(260px + 18rem)) {
+  main { grid-template-columns: minmax(0, 1fr) }
+  .duel { grid-area: 3 / 1 }
 }

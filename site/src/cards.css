@@ -40,7 +40,7 @@ b { font-size: 2.2em; line-height: 1.1 }
 .burner[aria-disabled="true"] { opacity: 0.6; cursor: default }
 .burner.hinted { color: var(--green); border-width: 4px }
 .burner.raised { color: var(--yellow); scale: 1.08 }
-.again { position: absolute; top: 104%; font-size: 0.8em; white-space: nowrap; justify-self: center }
+.again { position: absolute; top: 103%; font-size: 0.8em; line-height: 1; white-space: nowrap; justify-self: center }
 .burner.gone { border-style: dashed; color: var(--dim); opacity: 0.22; background: none }
 
 .opponent { grid-template-columns: minmax(0, 1fr) 8rem; grid-template-rows: auto 1fr }

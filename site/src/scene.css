@@ -23,14 +23,19 @@
 /* The picture is 1.875 times as wide as it's high, and leaves room for the cards below it. */
 .stage {
   position: relative;
+  display: grid;
+  grid-template-columns: minmax(0, 1fr);
   justify-self: center;
   width: min(93.75%, max(187.5dvh - 32rem, 28rem));
 }
 
+/* Words that don't fit in the sky make it taller. Their margins are shares of its width. */
+.scene, .premise, .notices { grid-area: 1 / 1 }
+.scene { align-self: end }
+
 .premise {
-  position: absolute;
-  inset: 30% 14% auto 24%;
-  margin: 0;
+  align-self: start;
+  margin: 16% 14% 0 24%;
   font-size: clamp(0.85rem, min(2vw, 2.8dvh), 1.7rem);
   line-height: 1.3;
   text-align: center;
@@ -39,29 +44,33 @@
 
 .premise span { display: block; font-size: 1.4em }
 
-.notices { position: absolute; inset: 0; container-type: inline-size; pointer-events: none }
+.notices {
+  container-type: inline-size;
+  position: relative;
+  display: flex;
+  flex-direction: column;
+  pointer-events: none;
+}
 
-/* A lower start leaves this corner of the sky free, unless the photo takes it. */
 .began, .refused {
-  position: absolute;
-  top: 0;
-  left: 2%;
-  margin: 0;
+  align-self: start;
+  margin: 0.25rem 0 0;
   color: var(--blue);
   font-size: max(0.8rem, 2.05cqw);
   line-height: 1;
 }
 
-.stage:has(.snapshot.left) .began { left: auto; right: 2% }
+/* A lower start leaves this corner of the sky free, unless the photo takes it. */
+.began { margin-inline: 2% }
+.stage:has(.snapshot.left) .began { align-self: end }
 
 /* A refused start leaves the balloon at its own height, which may fill the corner. */
-.refused { left: 15% }
+.refused { margin-left: 15% }
 
 /* This is a wiped patch of sky, above the marquee and beyond the first turn's heat. */
 .new-rules {
-  position: absolute;
-  inset: auto 1% 41% 31%;
   width: fit-content;
+  margin: auto 1% 21.9% 31%;
   background: color-mix(in srgb, var(--board) 75%, transparent);
   box-shadow: 0 0 1em color-mix(in srgb, var(--board) 75%, transparent);
   font-size: max(0.75rem, 2.05cqw);
@@ -96,10 +105,16 @@
 @media (width < 46rem), (height < 34rem) {
   .scene { --lettering: 38px; stroke-width: 4; mask-image: none }
   .stage { width: min(100% + 1.8rem, max(187.5dvh - 47rem, 20rem)); margin-block: 0.5rem }
+  .premise { align-self: center; width: max(62%, min(12rem, 74%)); margin: 1.1rem 0 21.9% 24% }
+  .premise span { font-size: 1.2em }
 }
 
 /* Here the cards are beside the picture. */
 @media (orientation: landscape) and ((width < 46rem) or (height < 34rem)) {
-  .stage { align-self: start; width: min(100% + 1rem, 187.5dvh - 11rem); margin-block: 0 }
-  .premise { top: 14% }
+  .stage { align-self: start; width: min(100% + 1rem, max(187.5dvh - 11rem, 20rem)); margin-block: 0 }
+}
+
+/* And here they're just below it. */
+@media (orientation: landscape) and (width < calc(260px + 18rem)) {
+  .stage { width: min(100% + 1.8rem, max(187.5dvh - 25rem, 20rem)); margin-bottom: 0.3rem }
 }
