@@ -1,4 +1,5 @@
-// Whether something can be seen is judged from two pictures, one with it and one without.
+// Whether something can be seen is judged from two pictures, one with it and one without. The
+// first is passed in as `shown`.
 
 // WCAG's least contrasts, for words and for shapes.
 const readable = 4.5;
@@ -36,7 +37,7 @@ async function countChanges(pictures, boxes, contrast) {
 
 // Runs in the page. It hides the words and icons that show, and returns where they were. A control
 // that can't be used is meant to be faint.
-function hideWords(within) {
+function hideWords() {
   const root = document.querySelector("dialog") ?? document.body;
   const walker = document.createTreeWalker(root, NodeFilter.SHOW_TEXT);
   const nodes = [...root.querySelectorAll(".chalked svg")];
@@ -49,8 +50,9 @@ function hideWords(within) {
     const range = new Range();
     range.selectNode(node);
     const { x, y, width, height, bottom } = range.getBoundingClientRect();
-    const isShown = width > 0 && bottom <= root.getBoundingClientRect().bottom && bottom <= innerHeight;
-    if (!isShown || !parent.closest(within) || parent.closest(".sr-only, [aria-disabled=true]")) continue;
+    const foot = Math.min(root.getBoundingClientRect().bottom, innerHeight);
+    const isShown = parent.checkVisibility() && width > 0 && bottom <= foot;
+    if (!isShown || parent.closest(".sr-only, [aria-disabled=true]")) continue;
 
     const wrapper = document.createElementNS(parent.namespaceURI, "tspan");
     wrapper.style = "display: contents; visibility: hidden";
@@ -62,29 +64,32 @@ function hideWords(within) {
   return boxes;
 }
 
-// The words and icons that can't be read, among those in the matching elements.
-export async function faintWords(tab, within) {
-  const shown = await tab.screenshot();
-  const boxes = await tab.run(hideWords, within);
+// The words and icons that can't be read.
+export async function faintWords(tab, shown) {
+  const boxes = await tab.run(hideWords);
   const hidden = await tab.screenshot();
   await tab.run(() => window.wrappers.forEach((it) => it.replaceWith(...it.childNodes)));
-  if (boxes.length === 0) throw new Error(`there are no words in ${within}`);
+  if (boxes.length === 0) throw new Error("there are no words");
   const counts = await tab.run(countChanges, [shown, hidden], boxes, readable);
   return boxes.filter((_, i) => counts[i] < enough).map((it) => it.name);
 }
 
-// Whether the first matching element looks any different for having this class.
-export async function isMarked(tab, selector, mark) {
-  const marked = await tab.screenshot();
-  const box = await tab.run((it, name) => {
-    window.marked = document.querySelector(`${it}.${name}`);
-    const { x, y, width, height } = window.marked.getBoundingClientRect();
-    window.marked.classList.remove(name);
-    return { x: x - 10, y: y - 10, width: width + 20, height: height + 20 };
-  }, selector, mark);
+// Runs in the page. It takes a class off an element, or hides it if none is given, and returns the
+// box around it.
+function rubOut(selector, mark) {
+  const element = document.querySelector(mark ? `${selector}.${mark}` : selector);
+  const { x, y, width, height } = element.getBoundingClientRect();
+  if (mark) element.classList.remove(mark);
+  else element.style.visibility = "hidden";
+  window.restore = () => (mark ? element.classList.add(mark) : (element.style.visibility = ""));
+  return { x: x - 10, y: y - 10, width: width + 20, height: height + 20 };
+}
 
-  const plain = await tab.screenshot();
-  await tab.run((name) => window.marked.classList.add(name), mark);
-  const [count] = await tab.run(countChanges, [marked, plain], [box], noticeable);
+// Whether the first matching element can be seen, or if a class is given, what that does to it.
+export async function canSee(tab, shown, selector, mark = "") {
+  const box = await tab.run(rubOut, selector, mark);
+  const rubbed = await tab.screenshot();
+  await tab.run(() => void window.restore());
+  const [count] = await tab.run(countChanges, [shown, rubbed], [box], noticeable);
   return count >= enough;
 }

@@ -56,7 +56,7 @@ export async function withTab(use) {
     const send = (method, params) => command(method, params, sessionId);
     await send("Emulation.setFocusEmulationEnabled", { enabled: true });
     await send("Emulation.setDeviceMetricsOverride", {
-      width: 1280, height: 800, deviceScaleFactor: 2, mobile: false,
+      width: 1280, height: 800, deviceScaleFactor: 1.5, mobile: false,
     });
 
     await use(tabFor(send, `http://127.0.0.1:${server.address().port}/`));
