@@ -57,6 +57,7 @@ Where SPEC.md is silent, these were decided:
 - The list of weddings opens with the current one in view, and with the focus on it. Its Close button stays in view.
 - From a flight's first burn until it ends, choosing the current wedding only closes the list. With no card burned, even after an undo, or after the end, it starts that wedding at its own height.
 - In any window from 320 by 220, the picture is at least 260 pixels wide, and no words cover others. The page may scroll down, but not sideways. In a short, wide window, the cards go beside the picture, or just below it if the window is under 548 wide.
+- With forced colors, the whole board is drawn in the theme's own ink. A step that would hit something is filled in, and the main button and the current wedding have a thick border.
 - The browser keeps your landings, your album and the sound switch, but not a flight in progress.
 
 ## What's proved
@@ -97,6 +98,7 @@ The proofs are about the game's state. They don't cover how it's drawn or worded
 - **That your cards, the photographer's and all the heat are shown.** Tests take generated steps on the page and on an `Attempt`, and compare the two after each step and each phase of a turn.
 - **That they can be seen.** In six windows, from a small phone to a desktop, tests measure the heat at its highest and lowest, and the photographer's fullest hand. In 66 sizes, another checks that the highest heat and both players' cards fit on the screen together, though the heading may have to be scrolled away. So do the longest preview and the card that it would drop. A phone leaves out the words over the heat, so there its space shows when it's due, and it's struck out if it's too late.
 - **That small windows can be read.** In 63 sizes from 320 by 220, and seven crowded states of the board, a test checks the picture's width, and that no words cover others or lie out of reach.
+- **That high-contrast themes can be read.** Stet's tabs can't force colors, so test/forced_colors.mjs drives Chromium itself. In eight states, dark and light, it measures the contrast of the words on the screen, and checks that pairs and the other marks show. The themes are emulated.
 - **That a card's preview is right if nobody moves,** including the height, whether its heat is too late, what you'd hit and which card would drop. A test plays out every burn of both seasons, from every start.
 - **That the warnings are shown and said.** A test reads the description of every moment of every flight, and of every preview. The generated steps check what the picture names first.
 - That the card which is named after a crash was an unsafe one, and that following the hints wins every wedding from every start.

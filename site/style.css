@@ -87,6 +87,27 @@ body {
 .blue { color: var(--blue) }
 .lilac { color: var(--lilac) }
 
+/* A high-contrast theme doesn't reach into drawings, so they're given its ink and its ground. */
+@media (forced-colors: active) {
+  :root {
+    --board: Canvas;
+    --white: CanvasText;
+    --dim: CanvasText;
+    --pink: CanvasText;
+    --red: CanvasText;
+    --orange: CanvasText;
+    --yellow: CanvasText;
+    --green: CanvasText;
+    --blue: CanvasText;
+    --lilac: CanvasText;
+    --ring: Highlight;
+  }
+
+  .chalk, h1 { mask-image: none }
+  .chalk text { opacity: 1 }
+  .chalked.main { border-width: 5px }
+}
+
 @media (prefers-reduced-motion: reduce) {
   * { animation: none !important; transition: none !important }
 }

@@ -60,7 +60,7 @@ small { max-width: 21rem; color: var(--dim); font-size: 0.9em; text-align: right
 /* The card that would drop is slipping out of line, and is struck through. */
 .held.dropping {
   border-style: dashed;
-  background: linear-gradient(to top left, transparent 48%, #ff948499 49% 51%, transparent 52%);
+  background: linear-gradient(to top left, transparent 48%, color-mix(in srgb, var(--red) 60%, transparent) 49% 51%, transparent 52%);
   color: var(--white);
   rotate: -8deg;
 }
@@ -69,6 +69,11 @@ small { max-width: 21rem; color: var(--dim); font-size: 0.9em; text-align: right
 
 @keyframes hand-over {
   from { translate: -30vw 0; rotate: -40deg; color: var(--orange); opacity: 0.3 }
+}
+
+/* The cards have the theme's colors already. Forcing them would rub out the second of a pair. */
+@media (forced-colors: active) {
+  .burner, .held { forced-color-adjust: none }
 }
 
 @media (width < 46rem) {

@@ -15,3 +15,9 @@ g.obstacle text {
 @media (width < 46rem), (height < 34rem) {
   .caption { display: none }
 }
+
+/* There's no red here, so a step that would hit something is filled in. */
+@media (forced-colors: active) {
+  .step.red circle { fill: currentColor }
+  .step.red text { fill: var(--board) }
+}

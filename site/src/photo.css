@@ -16,3 +16,8 @@ figcaption {
   font-size: 8.5cqw;
   text-align: center;
 }
+
+/* The photo has the theme's colors already. Forcing them would blank its caption. */
+@media (forced-colors: active) {
+  figure { forced-color-adjust: none }
+}

@@ -71,7 +71,7 @@ pub view Rules(on.close) {
     </p>
     <h3 class="orange">"1. You burn a card"</h3>
     <p>
-      "Its heat lifts you by its number, two turns later. The cross is your landing if you burn nothing more, and it's in a warning triangle unless that's empty grass with nothing in the way. Whatever you'd hit first is named in red. You have to burn a card each turn, and when they're all gone you coast."
+      "Its heat lifts you by its number, two turns later. The cross is your landing if you burn nothing more, and it's in a warning triangle unless that's empty grass with nothing in the way. Whatever you'd hit first is named in the picture. You have to burn a card each turn, and when they're all gone you coast."
     </p>
     <h3 class="pink">"2. The photographer gets that card"</h3>
     <p>
