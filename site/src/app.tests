@@ -1,5 +1,8 @@
 import test_tabs { BoundingBox, BrowserTab, css, open_blank_tab, open_tab, wait }
-import ./helpers { fly, held, is_inside, place_of, status }
+import ./helpers {
+  fly, fly_by_keys, held, is_inside, one_turn, open_touch_tab, place_of, screen, status,
+  turn_and_coasting,
+}
 
 with test_tabs
 
@@ -18,7 +21,7 @@ test "a burned card goes to the photographer, who spends it on the cake" {
   expect held(tab) == "4" and place_of(tab, "#balloon") == (2, 4)
   tab.click("Burn 3")
   expect held(tab) == "4 3"
-  wait(3s)
+  wait(one_turn)
   expect held(tab) == "4" and place_of(tab, "#cake") == (6, 0)
   expect tab.is_visible("“Wheel the cake 3 spaces. Gently!”")
   expect tab.texts(css(".burner.gone")) == ["3", "4"]
@@ -45,7 +48,7 @@ test "a double click burns only one of a pair" {
 test "with no fuel left, the balloon coasts down by itself" {
   tab = open_tab("/")
   fly(tab, [4, 2, 5, 2, 6, 6, 3])
-  wait(5s)
+  wait(turn_and_coasting)
   expect status(tab) == "Empty grass. You win!"
 }
 
@@ -60,7 +63,7 @@ test "in the second season the band runs past the couple, and coasting drops not
   expect place_of(tab, "#cake") == (3, 0)
   fly(tab, [6])
   expect place_of(tab, "#cake") == (9, 0) and held(tab) == "5"
-  wait(5s)
+  wait(turn_and_coasting)
   expect status(tab) == "Empty grass. You win!" and place_of(tab, "#aftermath") == (10, 0)
   expect held(tab) == "5"
 }
@@ -79,7 +82,7 @@ test "a turn that's interrupted at any stage leaves nothing behind" {
   tab.click("Burn 2")
   wait(each(100ms, 800ms, 1600ms))
   tab.click(each("Undo", "Restart"))
-  wait(5s)
+  wait(turn_and_coasting)
   expect status(tab) == "Space 1, height 8." and held(tab) == ""
   fly(tab, [4])
   expect status(tab) == "Space 2, height 4."
@@ -88,7 +91,7 @@ test "a turn that's interrupted at any stage leaves nothing behind" {
 test "undo goes back past any coasting, to the last card" {
   tab = open_tab("/")
   fly(tab, [4, 2, 5, 2, 6, 6, 3])
-  wait(5s)
+  wait(turn_and_coasting)
   tab.click("Undo")
   expect status(tab) == "Space 7, height 3." and tab.texts(css(".burner:not(.gone)")) == ["3"]
 }
@@ -112,9 +115,7 @@ test "random clicking breaks nothing" {
 
 test "the highest heat and both players' cards fit on the screen together, in any window" {
   set_time_limit(120s)
-  tab = open_blank_tab()
-  if each(true, false) { tab.add_touch_screen() }
-  tab.visit("/?wedding=22")
+  tab = open_with_or_without_touch("/?wedding=22")
   fly(tab, [4, 5, 6])
   tab.hover(css("h1"))
   tab.tap("Burn 6")
@@ -124,9 +125,7 @@ test "the highest heat and both players' cards fit on the screen together, in an
 // This hand has just four piles, which makes them as tall as they get.
 test "so does the longest preview, with the card that it would drop" {
   set_time_limit(120s)
-  tab = open_blank_tab()
-  if each(true, false) { tab.add_touch_screen() }
-  tab.visit("/?wedding=31")
+  tab = open_with_or_without_touch("/?wedding=31")
   fly(tab, [6, 6, 2])
   tab.hover(css("h1"))
   tab.tap("Burn 5")
@@ -168,15 +167,9 @@ test "in any window, the picture is 260 wide, and no words cover others or lie o
     ("31", [5, 2, 6][..], 0),
   )
 
-  tab = open_blank_tab()
-  tab.add_touch_screen()
+  tab = open_touch_tab("/?wedding={link}")
   tab.set_reduced_motion(true)
-  tab.visit("/?wedding={link}")
-  for card in cards {
-    tab.press("{card}")
-    wait(3s)
-  }
-
+  fly_by_keys(tab, cards)
   if previewed > 0 { tab.tap("Burn {previewed}") }
   var faults = List<Text>()
   for width in [320, 360, 455, 547, 548, 600, 735, 736, 1366] {
@@ -225,8 +218,8 @@ fn check_fit(tab: BrowserTab, held_cards: Str, box_count: Int) {
 
       // The page may be scrolled, as long as one position shows everything.
       top = boxes.min_by(it => it.y)?.y else panic("there are boxes")
-      screen = BoundingBox { x: 0.0, y: top, width: F64(width), height: F64(height) }
-      if not boxes.all(it => is_inside(it, screen)) { misfits.push((width, height)) }
+      in_view = screen(width, height, top: top)
+      if not boxes.all(it => is_inside(it, in_view)) { misfits.push((width, height)) }
 
       (said, room) = (tab.bounding_box(css(".ledge p span")), tab.bounding_box(css(".ledge p")))
       if not is_inside(said, room) { spills.push((width, height)) }
@@ -234,4 +227,8 @@ fn check_fit(tab: BrowserTab, held_cards: Str, box_count: Int) {
   }
 
   expect (misfits, spills) == ([], [])
+}
+
+fn open_with_or_without_touch(address: Str) -> BrowserTab {
+  if each(true, false) { open_touch_tab(address) } else { open_tab(address) }
 }

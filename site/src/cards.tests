@@ -1,5 +1,7 @@
 import test_tabs { css, open_blank_tab, open_tab, wait }
-import ./helpers { fly, held, place_of, status, windows }
+import ./helpers {
+  fly, held, one_turn, open_touch_tab, place_of, status, turn_and_coasting, windows,
+}
 
 with test_tabs
 
@@ -30,15 +32,13 @@ test "a spent card has no preview" {
 }
 
 test "a finger's first tap previews a card, and its second burns it" {
-  tab = open_blank_tab()
-  tab.add_touch_screen()
-  tab.visit("/")
+  tab = open_touch_tab("/")
   tab.tap("Burn 5")
   tab.tap("Burn 6")
   expect held(tab) == "" and tab.is_visible("tap again")
   expect status(tab) == "Burn 6: height 6 at space 3. The photographer gets no move this turn."
   tab.tap("Burn 6")
-  wait(3s)
+  wait(one_turn)
   expect held(tab) == "6"
 
   // The other 6 needs two taps of its own.
@@ -106,9 +106,7 @@ test "a preview marks and names the card that would drop, and an undo puts it ba
 }
 
 test "a finger's first tap previews the drop, and so does the focus" {
-  tab = open_blank_tab()
-  tab.add_touch_screen()
-  tab.visit("/?wedding=31")
+  tab = open_touch_tab("/?wedding=31")
   fly(tab, [6, 4])
   if each(true, false) { tab.tap("Burn 5") } else { tab.focus("Burn 5") }
   expect tab.texts(css(".dropping")) == ["6"] and status(tab).contains("drops the 6")
@@ -128,7 +126,7 @@ test "in the first season, nothing is dropped" {
   tab.hover("Burn 2")
   expect status(tab).contains("The photographer gets") and tab.count(css(".dropping, .order")) == 0
   fly(tab, [2])
-  wait(5s)
+  wait(turn_and_coasting)
   expect status(tab) == "Empty grass. You win!" and place_of(tab, "#aftermath") == (10, 0)
   expect held(tab) == "4 6 6 5"
 }

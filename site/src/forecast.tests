@@ -1,5 +1,8 @@
 import test_tabs { BoundingBox, BrowserTab, css, open_blank_tab, open_tab, wait }
-import ./helpers { every_moment, fly, is_inside, place_of, starts_of, status, windows }
+import ./helpers {
+  every_moment, fly, is_inside, one_turn, open_touch_tab, place_of, screen, starts_of, status,
+  windows,
+}
 import ./season { Wedding }
 
 with test_tabs
@@ -9,13 +12,13 @@ test "heat is shown from the moment that it's burned until it lifts the balloon"
   expect tab.count(css(".heat")) == 0 and place_of(tab, "#landing") == (3, 0)
   tab.click("Burn 6")
   expect tab.texts(css("#heat-2 text")) == ["+6", "in 2 turns"]
-  wait(3s)
+  wait(one_turn)
   tab.click("Burn 5")
   expect tab.texts(css(".heat text")) == ["+6", "next turn", "+5", "in 2 turns"]
   expect place_of(tab, "#heat-1").0 == 3 and place_of(tab, "#heat-2").0 == 4
   expect tab.texts(css(".step")) == ["6", "7", "3"] and place_of(tab, "#landing") == (6, 0)
   expect tab.attribute(css(".path"), "points") == "200,364 300,286 400,247 500,403 600,520"
-  wait(3s)
+  wait(one_turn)
   expect place_of(tab, "#balloon") == (3, 6)
   expect tab.texts(css(".heat text")) == ["+5", "next turn"]
 }
@@ -52,11 +55,11 @@ test "at the greatest height, the heat and the balloon can be seen in every wind
   tab.press("6")
   expect place_of(tab, "#heat-1") == (5, 8) and place_of(tab, "#heat-2") == (6, 10)
   check_in_view(tab, ["+6", "+6"])
-  wait(3s)
+  wait(one_turn)
   tab.press("3")
   expect place_of(tab, "#heat-1") == (6, 10) and place_of(tab, "#heat-2") == (7, 9)
   check_in_view(tab, ["+6", "+3"])
-  wait(3s)
+  wait(one_turn)
   expect place_of(tab, "#balloon") == (6, 10)
   check_in_view(tab, ["+3"])
 }
@@ -74,10 +77,10 @@ fn check_in_view(tab: BrowserTab, amounts: List<Text>) {
     tab.resize(width, height)
     expect tab.texts(css(".heat .amount")) == amounts
 
-    screen = BoundingBox { x: 0.0, y: 0.0, width: F64(width), height: F64(height) }
+    in_view = screen(width, height)
     picture = tab.bounding_box(css(".scene"))
     for drawing in tab.bounding_boxes(css(".heat, #balloon")) {
-      expect is_inside(drawing, picture) and is_inside(drawing, screen)
+      expect is_inside(drawing, picture) and is_inside(drawing, in_view)
     }
 
     figures = tab.bounding_boxes(css("#balloon, #marquee, #couple, #band, #cake"))
@@ -88,13 +91,11 @@ fn check_in_view(tab: BrowserTab, amounts: List<Text>) {
 }
 
 test "on a phone that's on its side, the heat is still in view when a card is tapped" {
-  tab = open_blank_tab()
-  tab.add_touch_screen()
-  tab.visit("/")
+  tab = open_touch_tab("/")
   tab.resize(800, 360)
   tab.tap("Burn 6")
-  screen = BoundingBox { x: 0.0, y: 0.0, width: 800.0, height: 360.0 }
-  expect is_inside(tab.bounding_box(css(".heat")), screen)
+  in_view = screen(800, 360)
+  expect is_inside(tab.bounding_box(css(".heat")), in_view)
 }
 
 test "heat that's due after a certain crash is too late" {

@@ -1,11 +1,41 @@
-import test_tabs { BoundingBox, BrowserTab, css, wait }
+import test_tabs { BoundingBox, BrowserTab, css, open_blank_tab, wait }
 import rules/flight
 import rules/game { Board }
 import ./attempt { Attempt }
 import ./season { Wedding }
 
-// A desktop, a small laptop, a tablet, two phones, and a phone on its side.
-pub const windows = [(1280, 800), (1366, 660), (800, 1000), (390, 800), (320, 570), (800, 360)]
+pub const windows = [
+  // A desktop, a small laptop and a tablet.
+  (1280, 800),
+  (1366, 660),
+  (800, 1000),
+
+  // Three phones, and two on their sides.
+  (390, 844),
+  (390, 800),
+  (320, 570),
+  (800, 360),
+  (568, 320),
+]
+
+// The three phases of a turn take up to 2s together (play.length_of), and this has a little over.
+pub const one_turn = 2100ms
+
+// The last card's turn can be followed by three of coasting, each of which takes up to 1450ms.
+pub const turn_and_coasting = 6500ms
+
+// A touch screen has to be added before the page loads.
+pub fn open_touch_tab(address: Str) -> BrowserTab {
+  tab = open_blank_tab()
+  tab.add_touch_screen()
+  tab.visit(address)
+  tab
+}
+
+// What a window shows when it's scrolled down to `top`.
+pub fn screen(width: Int, height: Int, top: F64 = 0.0) -> BoundingBox {
+  BoundingBox { x: 0.0, y: top, width: F64(width), height: F64(height) }
+}
 
 pub fn is_inside(inner: BoundingBox, outer: BoundingBox) -> Bool {
   outer.x <= inner.x
@@ -25,7 +55,28 @@ pub fn place_of(tab: BrowserTab, selector: Str) -> (Int, Int) {
 pub fn fly(tab: BrowserTab, cards: [Int]) {
   for card in cards {
     tab.click("Burn {card}")
-    wait(2100ms)
+    wait(one_turn)
+  }
+}
+
+// The same by keys, which leaves no card under the pointer to be previewed.
+pub fn fly_by_keys(tab: BrowserTab, cards: [Int]) {
+  for card in cards {
+    tab.press("{card}")
+    wait(one_turn)
+  }
+}
+
+// Burns the hinted cards until every tab has landed. The tabs' turns play out at the same time.
+pub fn land_by_hints(tabs: [BrowserTab]) {
+  while tabs.any(tab => not tab.is_visible("Next wedding")) {
+    for tab in tabs {
+      if tab.is_visible("Next wedding") { continue }
+      tab.click("Hint")
+      tab.click(css(".hinted"))
+    }
+
+    wait(turn_and_coasting)
   }
 }
 

@@ -1,15 +1,11 @@
 import test_tabs { open_tab, wait }
-import ./helpers { held, status }
+import ./helpers { fly_by_keys, held, status }
 
 with test_tabs
 
 test "a number burns its card, if that's in the hand" {
   tab = open_tab("/")
-  for key in ["1", "4", "4", "5"] {
-    tab.press(key)
-    wait(3s)
-  }
-
+  fly_by_keys(tab, [1, 4, 4, 5])
   expect held(tab) == "4 5"
   tab.press("u")
   expect held(tab) == "4"
@@ -25,27 +21,21 @@ test "no card is burned behind a dialog, or after a crash" {
   tab.press("4")
   tab.click("Close")
   expect held(tab) == ""
-  for key in ["2", "4", "5"] {
-    tab.press(key)
-    wait(3s)
-  }
-
+  fly_by_keys(tab, [2, 4, 5])
   expect status(tab) == "You hit the marquee." and held(tab) == "4"
 }
 
 test "L flies lower only after a landing, as does tabbing to the button, and the keys go on working" {
   tab = open_tab("/?wedding=1&height=7")
-  for key in ["l", "4", "l", "6", "l"] {
-    tab.press(key)
-    wait(3s)
+  tab.press("l")
+  for card in [4, 6] {
+    fly_by_keys(tab, [card])
+    tab.press("l")
   }
 
   expect status(tab) == "You hit the marquee."
-  for key in ["r", "5", "2", "4", "2", "3"] {
-    tab.press(key)
-    wait(3s)
-  }
-
+  tab.press("r")
+  fly_by_keys(tab, [5, 2, 4, 2, 3])
   for key in each(["l"][..], ["tab", "tab", "enter"][..]) { tab.press(key) }
   expect status(tab) == "Space 1, height 6."
   tab.press("6")

@@ -1,5 +1,5 @@
 import test_tabs { css, open_blank_tab, open_tab, wait }
-import ./helpers { began, fly, held, place_of, refusal, status }
+import ./helpers { began, fly, held, land_by_hints, place_of, refusal, status }
 
 with test_tabs
 
@@ -165,12 +165,7 @@ test "the next wedding is a later one, even if an earlier one was skipped or the
   set_time_limit(120s)
   number = each(3, 30)
   tab = open_tab("/?wedding={number}")
-  while not tab.is_visible("Next wedding") {
-    tab.click("Hint")
-    tab.click(css(".hinted"))
-    wait(6s)
-  }
-
+  land_by_hints([tab])
   tab.click("Next wedding")
   expect tab.address() == "/?wedding={number + 1}"
 }
@@ -178,16 +173,7 @@ test "the next wedding is a later one, even if an earlier one was skipped or the
 test "two tabs that fly at the same time keep both landings" {
   set_time_limit(120s)
   (first, second) = (open_tab("/?wedding=1"), open_tab("/?wedding=3"))
-  while [first, second].any(tab => not tab.is_visible("Next wedding")) {
-    for tab in [first, second] {
-      if tab.is_visible("Next wedding") { continue }
-      tab.click("Hint")
-      tab.click(css(".hinted"))
-    }
-
-    wait(6s)
-  }
-
+  land_by_hints([first, second])
   for tab in [first, second, open_tab("/")] {
     tab.click(css("#diary"))
     expect tab.count(css(".landed")) == 2

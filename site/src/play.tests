@@ -2,7 +2,7 @@
 // page back after each one.
 import test_tabs { BrowserTab, css, open_blank_tab, wait }
 import rules/game { Board }
-import ./helpers { began, coast, starts_of }
+import ./helpers { began, coast, starts_of, turn_and_coasting }
 
 with test_tabs
 
@@ -63,7 +63,7 @@ fn take_step(tab: BrowserTab, edit model: Attempt, step: Step) {
     }
     :end_phase => {
       // At rest, this is long enough for an abandoned turn to show itself.
-      wait(if model.phase == :resting { 5s } else { length_of(model.phase) })
+      wait(if model.phase == :resting { turn_and_coasting } else { length_of(model.phase) })
       model.advance()
     }
     :end_turn => while model.phase != :resting { take_step(tab, edit model, :end_phase) }

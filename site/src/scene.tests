@@ -1,5 +1,5 @@
 import test_tabs { BrowserTab, css, open_tab, wait }
-import ./helpers { fly, is_inside, place_of, windows }
+import ./helpers { fly, is_inside, place_of, turn_and_coasting, windows }
 
 with test_tabs
 
@@ -60,7 +60,7 @@ test "those rules hide nothing of the highest first preview, in any window" {
   tab = open_tab("/?wedding=39")
   tab.focus("Burn 6")
   expect place_of(tab, "#heat-2") == (3, 7)
-  for (width, height) in windows[..] + [(568, 320)] {
+  for (width, height) in windows {
     tab.resize(width, height)
     notice = tab.bounding_box(css(".new-rules"))
     expect is_inside(notice, tab.bounding_box(css(".scene")))
@@ -115,8 +115,8 @@ test "a lower start's height is in the picture, and covers nothing, in any windo
   tab = open_tab("/?wedding={wedding}&height={height}")
   tab.set_reduced_motion(true)
   fly(tab, cards)
-  wait(5s)
-  for (width, depth) in windows[..] + [(568, 320)] {
+  wait(turn_and_coasting)
+  for (width, depth) in windows {
     tab.resize(width, depth)
     label = tab.bounding_box(css(".began"))
     expect is_inside(label, tab.bounding_box(css(".stage"))) and label.height >= 12.0

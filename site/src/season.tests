@@ -187,28 +187,20 @@ fn hands_left_by(spent: [Card]) -> List<List<Card>> {
   hands
 }
 
-// The digest was taken before there was a second season.
-test "the first season keeps its deals, its rules and the photographer's replies" {
+// The first digest was taken before there was a second season, and the other before lower starts.
+test "each season keeps its deals, its rules and the photographer's replies" {
   set_time_limit(120s)
+  (which, expected) = each(
+    (Season.first, "b1dc6f8b64c7064450ac7a710f2f829b5f8f0bb6dfee5e96e1e4118851ac3cd8"),
+    (Season.second, "d37b80542720aa14fc87ec6de757b7911e4f5a70bbd648f972320410619c7201"),
+  )
+
   var digest = Sha256()
-  for wedding in Wedding.all[..30] {
+  for wedding in weddings_of(which) {
     for moment in every_moment(Attempt(wedding)) { digest.add(as_line(moment.position)) }
   }
 
-  expect codec.hex(digest.digest())
-    == "b1dc6f8b64c7064450ac7a710f2f829b5f8f0bb6dfee5e96e1e4118851ac3cd8"
-}
-
-// This one was taken before there were lower starts.
-test "the second season keeps its deals, its rules and the photographer's replies" {
-  set_time_limit(120s)
-  var digest = Sha256()
-  for wedding in Wedding.all[30..] {
-    for moment in every_moment(Attempt(wedding)) { digest.add(as_line(moment.position)) }
-  }
-
-  expect codec.hex(digest.digest())
-    == "d37b80542720aa14fc87ec6de757b7911e4f5a70bbd648f972320410619c7201"
+  expect codec.hex(digest.digest()) == expected
 }
 
 fn as_line(position: Game) -> Text {

@@ -1,5 +1,7 @@
 import test_tabs { BoundingBox, css, open_tab, wait }
-import ./helpers { began, fly, held, is_inside, place_of, status, windows }
+import ./helpers {
+  began, fly, held, is_inside, place_of, screen, status, turn_and_coasting, windows,
+}
 
 with test_tabs
 
@@ -8,23 +10,27 @@ test "choosing a wedding in the middle of a turn abandons that turn" {
   tab.click("Burn 2")
   tab.click(css("#diary"))
   tab.click(css("#wedding-4"))
-  wait(5s)
+  wait(turn_and_coasting)
   expect status(tab) == "Space 1, height 6." and held(tab) == ""
   expect tab.texts(css(".burner")) == ["1", "4", "5", "6"] and tab.count(css("dialog")) == 0
 }
+
+// The board scrolls in a window this small, so it isn't one of `windows`. A dialog still has to
+// fit.
+const smallest_window = (320, 220)
 
 test "the list opens with the current wedding in view, and Close too" {
   set_time_limit(120s)
   number = each(1, 28, 47, 50)
   tab = open_tab("/?wedding={number}")
   tab.set_reduced_motion(true)
-  for (width, height) in windows[..] + [(390, 844), (320, 220)] {
+  for (width, height) in windows[..] + [smallest_window] {
     tab.resize(width, height)
     tab.click(css("#diary"))
-    screen = BoundingBox { x: 0.0, y: 0.0, width: F64(width), height: F64(height) }
+    in_view = screen(width, height)
     (slate, top) = (tab.bounding_box(css("dialog")), tab.bounding_box(css("dialog .top")))
     current = tab.bounding_box(css("#wedding-{number}"))
-    expect is_inside(slate, screen) and is_inside(current, slate)
+    expect is_inside(slate, in_view) and is_inside(current, slate)
     expect is_inside(tab.bounding_box("Close"), slate) and not top.overlaps(current)
     expect tab.is_focused(css("#wedding-{number}"))
     tab.click("Close")
@@ -71,7 +77,7 @@ test "the album gains one photo for each kind of ending" {
   expect status(tab) == "You hit the band."
   tab.visit("/?wedding=6")
   fly(tab, [5, 2, 4, 5, 6, 2, 6])
-  wait(5s)
+  wait(turn_and_coasting)
   expect status(tab) == "You're in the lake."
   tab.click("Album 2/6")
   expect tab.texts(css(".album figcaption")) == ["The wind section", "Something blue"]

@@ -1,5 +1,8 @@
 import test_tabs { BoundingBox, css, open_blank_tab, open_tab, wait }
-import ./helpers { began, fly, held, is_inside, place_of, status, windows }
+import ./helpers {
+  began, fly, fly_by_keys, held, is_inside, land_by_hints, open_touch_tab, place_of, screen, status,
+  turn_and_coasting, windows,
+}
 
 with test_tabs
 
@@ -89,7 +92,7 @@ test "after a landing, the same deal can be flown from one lower, and a reload k
   set_time_limit(120s)
   tab = open_tab("/")
   fly(tab, [4, 6, 3, 6, 2, 5, 2])
-  wait(5s)
+  wait(turn_and_coasting)
   expect place_of(tab, "#aftermath") == (10, 0) and began(tab) == ""
   tab.click("Fly it lower")
   if each(false, true) { tab.reload() }
@@ -119,7 +122,7 @@ test "a lower flight keeps its season's rules, and none is offered after a landi
   set_time_limit(120s)
   tab = open_tab("/?wedding=47")
   fly(tab, [5, 2, 5, 6, 3, 3, 2])
-  wait(5s)
+  wait(turn_and_coasting)
   expect place_of(tab, "#aftermath") == (9, 0)
   tab.click("Fly it lower")
   expect place_of(tab, "#cake") == (10, 0) and place_of(tab, "#band") == (8, 0)
@@ -137,12 +140,7 @@ test "a lower start that can't be won isn't offered, and the page says why" {
   set_time_limit(120s)
   (link, lower) = each(("/?wedding=1&height=6", 5), ("/?wedding=2", 8))
   tab = open_tab(link)
-  while not tab.is_visible("Next wedding") {
-    tab.click("Hint")
-    tab.click(css(".hinted"))
-    wait(6s)
-  }
-
+  land_by_hints([tab])
   tab.press("l")
   expect tab.address() == link and not tab.is_visible("Fly it lower")
   expect tab.texts(css("#no-lower")) == ["There's no sure landing from height {lower}."]
@@ -150,20 +148,14 @@ test "a lower start that can't be won isn't offered, and the page says why" {
 
 test "the three buttons after a landing fit every window, and one tap flies lower" {
   set_time_limit(120s)
-  tab = open_blank_tab()
-  tab.add_touch_screen()
-  tab.visit("/?wedding=1&height=7")
-  for card in [5, 2, 4, 2, 3] {
-    tab.press("{card}")
-    wait(3s)
-  }
-
-  for (width, height) in windows[..] + [(568, 320), (390, 844)] {
+  tab = open_touch_tab("/?wedding=1&height=7")
+  fly_by_keys(tab, [5, 2, 4, 2, 3])
+  for (width, height) in windows {
     tab.resize(width, height)
     buttons = tab.bounding_boxes(css(".verdict button"))
     top = tab.bounding_box(css(".stage")).y
-    screen = BoundingBox { x: 0.0, y: top, width: F64(width), height: F64(height) }
-    expect buttons.size == 3 and buttons.all(it => is_inside(it, screen))
+    in_view = screen(width, height, top: top)
+    expect buttons.size == 3 and buttons.all(it => is_inside(it, in_view))
     expect buttons[1].y == buttons[2].y and not tab.overflows_horizontally(css("html"))
   }
 
