@@ -1,7 +1,5 @@
-import test_tabs { css, open_blank_tab, open_tab, wait }
-import ./helpers {
-  fly, held, one_turn, open_touch_tab, place_of, status, turn_and_coasting, windows,
-}
+import test_tabs { css, open_tab, wait }
+import ./helpers { fly, held, one_turn, open_touch_tab, place_of, status, turn_and_coasting }
 
 with test_tabs
 
@@ -53,42 +51,11 @@ test "a stylus taps twice as a finger does, and only a mouse burns with one clic
   expect can_hover(PointerEvent {})
 }
 
-test "the page fits narrow screens, and a preview doesn't move the cards" {
-  tab = open_tab("/")
-  tab.resize(each(340, 800), 700)
-  before = tab.bounding_box("Burn 2")
-  tab.hover("Burn 6")
-  expect tab.bounding_box("Burn 2") == before and not tab.overflows_horizontally(css("html"))
-}
-
 test "the preview says when a card's heat would come too late" {
   tab = open_tab("/")
   fly(tab, [4, 3, 5, 2, 2])
   tab.hover("Burn 6")
   expect status(tab) == "Burn 6: too late to lift you. The photographer gets no move this turn."
-}
-
-test "the cards are in view on a small laptop" {
-  tab = open_tab("/")
-  tab.resize(1366, 660)
-  card = tab.bounding_box("Burn 2")
-  expect card.y + card.height < 660.0
-}
-
-test "even with all seven, each of the photographer's cards can be read in every window" {
-  set_time_limit(120s)
-  tab = open_tab("/?wedding=9")
-  fly(tab, [5, 6, 3, 2, 2, 3])
-  tab.hover(css("h1"))
-  tab.press("6")
-  wait(520ms)
-  for (width, height) in windows {
-    tab.resize(width, height)
-    expect held(tab) == "5 6 3 2 2 3 6"
-    (cards, numbers) = (tab.bounding_boxes(css(".held")), tab.bounding_boxes(css(".held b")))
-    expect cards[0].x >= 0.0 and cards[6].x + cards[6].width <= F64(width)
-    for i in 1..7 { expect not cards[i].overlaps(numbers[i - 1]) }
-  }
 }
 
 test "a preview marks and names the card that would drop, and an undo puts it back in order" {

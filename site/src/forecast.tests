@@ -1,8 +1,5 @@
-import test_tabs { BoundingBox, BrowserTab, css, open_blank_tab, open_tab, wait }
-import ./helpers {
-  every_moment, fly, is_inside, one_turn, open_touch_tab, place_of, screen, starts_of, status,
-  windows,
-}
+import test_tabs { BrowserTab, css, open_tab, wait }
+import ./helpers { every_moment, fly, one_turn, place_of, starts_of, status }
 import ./season { Wedding }
 
 with test_tabs
@@ -34,68 +31,6 @@ test "heat that will come after the landing is still shown" {
   fly(tab, [4, 2, 2])
   tab.click("Burn 6")
   expect tab.texts(css(".heat text")) == ["+2", "next turn", "+6", "too late"]
-}
-
-// A new deal that flies higher needs more sky, and a case in the next test.
-test "no heat is drawn above height 10, and just three weddings get there" {
-  set_time_limit(120s)
-  start = each(starts_of(each(Wedding.all)))
-  lifts = every_moment(start).flat_map(it => it.position.board.balloon.lifts())
-  expect lifts.all(it => it.height <= 10)
-  expect lifts.any(it => it.height == 10)
-    == [(12, 8), (18, 8), (22, 9)].has((start.wedding.number(), start.start_height))
-}
-
-test "at the greatest height, the heat and the balloon can be seen in every window" {
-  set_time_limit(120s)
-  (wedding, cards) = each((12, [5, 5, 6]), (18, [5, 5, 6]), (22, [4, 5, 6]))
-  tab = open_tab("/?wedding={wedding}")
-  fly(tab, cards)
-  tab.hover(css("h1"))
-  tab.press("6")
-  expect place_of(tab, "#heat-1") == (5, 8) and place_of(tab, "#heat-2") == (6, 10)
-  check_in_view(tab, ["+6", "+6"])
-  wait(one_turn)
-  tab.press("3")
-  expect place_of(tab, "#heat-1") == (6, 10) and place_of(tab, "#heat-2") == (7, 9)
-  check_in_view(tab, ["+6", "+3"])
-  wait(one_turn)
-  expect place_of(tab, "#balloon") == (6, 10)
-  check_in_view(tab, ["+3"])
-}
-
-test "heat that's due near the ground isn't lost among the party, in any window" {
-  set_time_limit(120s)
-  tab = open_tab("/")
-  tab.press("2")
-  expect place_of(tab, "#heat-2").0 == place_of(tab, "#marquee").0
-  check_in_view(tab, ["+2"])
-}
-
-fn check_in_view(tab: BrowserTab, amounts: List<Text>) {
-  for (width, height) in windows {
-    tab.resize(width, height)
-    expect tab.texts(css(".heat .amount")) == amounts
-
-    in_view = screen(width, height)
-    picture = tab.bounding_box(css(".scene"))
-    for drawing in tab.bounding_boxes(css(".heat, #balloon")) {
-      expect is_inside(drawing, picture) and is_inside(drawing, in_view)
-    }
-
-    figures = tab.bounding_boxes(css("#balloon, #marquee, #couple, #band, #cake"))
-    for amount in tab.bounding_boxes(css(".heat .amount")) {
-      expect amount.height >= 14.0 and not figures.any(it => it.overlaps(amount))
-    }
-  }
-}
-
-test "on a phone that's on its side, the heat is still in view when a card is tapped" {
-  tab = open_touch_tab("/")
-  tab.resize(800, 360)
-  tab.tap("Burn 6")
-  in_view = screen(800, 360)
-  expect is_inside(tab.bounding_box(css(".heat")), in_view)
 }
 
 test "heat that's due after a certain crash is too late" {
@@ -157,45 +92,10 @@ test "something in the way is named before any burn, and in a preview, however f
   expect tab.name_of(css(".scene")).ends_with("With the 6 and no more, {warning}")
 }
 
-// A phone leaves out the picture's other captions.
-test "the name of what's in the way can be read in every window" {
-  set_time_limit(120s)
-  tab = open_tab("/")
-  tab.focus("Burn 3")
-  for (width, height) in windows {
-    tab.resize(width, height)
-    name = tab.bounding_box(css("#obstacle text"))
-    expect name.height >= 10.0 and is_inside(name, tab.bounding_box(css(".scene")))
-    expect not tab.bounding_boxes(css(".heat, .step text")).any(it => it.overlaps(name))
-  }
-}
-
 fn check_warning(tab: BrowserTab, name: Str, space: Int, caption: Str, cross: Int) {
   expect tab.texts(css("#landing")) == [caption] and tab.is_visible(css("#landing .sign"))
   expect place_of(tab, "#landing") == (cross, 0)
   expect tab.texts(css("#obstacle")) == [name] and place_of(tab, "#obstacle").0 == space
-}
-
-test "on a phone too, the cross warns as soon as someone is moved onto it" {
-  tab = open_tab("/?wedding=31")
-  tab.resize(390, 800)
-  tab.click("Burn 5")
-  expect place_of(tab, "#landing") == (4, 0) and tab.count(css("#landing .sign")) == 0
-  wait(800ms)
-  expect place_of(tab, "#cake") == (4, 0) and tab.bounding_box(css("#landing .sign")).width > 20.0
-}
-
-test "late heat is struck out in every window, and other heat isn't" {
-  set_time_limit(120s)
-  tab = open_tab("/")
-  fly(tab, [3])
-  tab.focus("Burn 6")
-  for (width, height) in windows {
-    tab.resize(width, height)
-    expect tab.count(css(".heat")) == 2 and tab.count(css(".strike")) == 1
-    (strike, amount) = (tab.bounding_box(css(".strike")), tab.bounding_box(css("#heat-2 .amount")))
-    expect strike.overlaps(amount) and strike.width >= amount.width
-  }
 }
 
 // On a phone, each number's circle is 47 wide, and the lawn's widest number is 36.

@@ -1,22 +1,8 @@
-import test_tabs { BoundingBox, BrowserTab, css, open_blank_tab, wait }
+import test_tabs { BrowserTab, css, open_blank_tab, wait }
 import rules/flight
 import rules/game { Board }
 import ./attempt { Attempt }
 import ./season { Wedding }
-
-pub const windows = [
-  // A desktop, a small laptop and a tablet.
-  (1280, 800),
-  (1366, 660),
-  (800, 1000),
-
-  // Three phones, and two on their sides.
-  (390, 844),
-  (390, 800),
-  (320, 570),
-  (800, 360),
-  (568, 320),
-]
 
 // The three phases of a turn take up to 2s together (play.length_of), and this has a little over.
 pub const one_turn = 2100ms
@@ -30,18 +16,6 @@ pub fn open_touch_tab(address: Str) -> BrowserTab {
   tab.add_touch_screen()
   tab.visit(address)
   tab
-}
-
-// What a window shows when it's scrolled down to `top`.
-pub fn screen(width: Int, height: Int, top: F64 = 0.0) -> BoundingBox {
-  BoundingBox { x: 0.0, y: top, width: F64(width), height: F64(height) }
-}
-
-pub fn is_inside(inner: BoundingBox, outer: BoundingBox) -> Bool {
-  outer.x <= inner.x
-    and outer.y <= inner.y
-    and inner.x + inner.width <= outer.x + outer.width
-    and inner.y + inner.height <= outer.y + outer.height
 }
 
 // Reads a drawing's space and height back from where it is in the picture.

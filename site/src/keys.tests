@@ -1,4 +1,4 @@
-import test_tabs { open_tab, wait }
+import test_tabs { open_tab }
 import ./helpers { fly_by_keys, held, status }
 
 with test_tabs

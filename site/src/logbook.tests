@@ -1,4 +1,4 @@
-import test_tabs { css, open_blank_tab, open_tab, wait }
+import test_tabs { css, open_blank_tab, open_tab }
 import ./helpers { began, fly, held, land_by_hints, place_of, refusal, status }
 
 with test_tabs

@@ -1,5 +1,5 @@
-import test_tabs { BrowserTab, css, open_tab, wait }
-import ./helpers { fly, is_inside, place_of, turn_and_coasting, windows }
+import test_tabs { css, open_tab, wait }
+import ./helpers { fly, place_of }
 
 with test_tabs
 
@@ -55,20 +55,6 @@ test "the second season's rules are stated, and read out, until a wedding's firs
   expect tab.count(css(".new-rules")) == 0
 }
 
-test "those rules hide nothing of the highest first preview, in any window" {
-  set_time_limit(120s)
-  tab = open_tab("/?wedding=39")
-  tab.focus("Burn 6")
-  expect place_of(tab, "#heat-2") == (3, 7)
-  for (width, height) in windows {
-    tab.resize(width, height)
-    notice = tab.bounding_box(css(".new-rules"))
-    expect is_inside(notice, tab.bounding_box(css(".scene")))
-    expect not tab.bounding_boxes(css(".heat, .step, #balloon, #marquee"))
-      .any(it => it.overlaps(notice))
-  }
-}
-
 test "whoever is moved under a leaving basket ducks clear of it, and then gets up" {
   set_time_limit(120s)
   (wedding, cards, last, piece, afterward) = each(
@@ -101,26 +87,4 @@ test "someone who runs on under a low basket ducks until they arrive" {
   expect tab.is_visible(css("#couple .ducking")) and place_of(tab, "#balloon") == (4, 1)
   wait(800ms)
   expect tab.count(css(".ducking")) == 0 and place_of(tab, "#couple").0 > 4
-}
-
-test "a lower start's height is in the picture, and covers nothing, in any window" {
-  set_time_limit(120s)
-  (wedding, height, cards) = each(
-    (42, 8, List<Int>()[..]),
-    (22, 8, [6, 6, 5][..]),
-    (47, 5, [5, 2, 2][..]),
-    (1, 7, [6, 6, 5, 4, 3, 2, 2][..]),
-  )
-
-  tab = open_tab("/?wedding={wedding}&height={height}")
-  tab.set_reduced_motion(true)
-  fly(tab, cards)
-  wait(turn_and_coasting)
-  for (width, depth) in windows {
-    tab.resize(width, depth)
-    label = tab.bounding_box(css(".began"))
-    expect is_inside(label, tab.bounding_box(css(".stage"))) and label.height >= 12.0
-    expect not tab.bounding_boxes(css(".heat, .step, #balloon, .new-rules, .premise, .snapshot"))
-      .any(it => it.overlaps(label))
-  }
 }

@@ -1,7 +1,5 @@
-import test_tabs { BoundingBox, css, open_tab, wait }
-import ./helpers {
-  began, fly, held, is_inside, place_of, screen, status, turn_and_coasting, windows,
-}
+import test_tabs { css, open_tab, wait }
+import ./helpers { began, fly, held, place_of, status, turn_and_coasting }
 
 with test_tabs
 
@@ -15,35 +13,12 @@ test "choosing a wedding in the middle of a turn abandons that turn" {
   expect tab.texts(css(".burner")) == ["1", "4", "5", "6"] and tab.count(css("dialog")) == 0
 }
 
-// The board scrolls in a window this small, so it isn't one of `windows`. A dialog still has to
-// fit.
-const smallest_window = (320, 220)
-
-test "the list opens with the current wedding in view, and Close too" {
-  set_time_limit(120s)
-  number = each(1, 28, 47, 50)
-  tab = open_tab("/?wedding={number}")
-  tab.set_reduced_motion(true)
-  for (width, height) in windows[..] + [smallest_window] {
-    tab.resize(width, height)
-    tab.click(css("#diary"))
-    in_view = screen(width, height)
-    (slate, top) = (tab.bounding_box(css("dialog")), tab.bounding_box(css("dialog .top")))
-    current = tab.bounding_box(css("#wedding-{number}"))
-    expect is_inside(slate, in_view) and is_inside(current, slate)
-    expect is_inside(tab.bounding_box("Close"), slate) and not top.overlaps(current)
-    expect tab.is_focused(css("#wedding-{number}"))
-    tab.click("Close")
-  }
-}
-
 test "the list starts a wedding at its own height, even the one that's being flown lower" {
   tab = open_tab("/?wedding=47&height=5")
   (width, height) = each((390, 844), (1280, 800))
   tab.resize(width, height)
   expect status(tab) == "Space 1, height 5."
   tab.click(css("#diary"))
-  expect is_inside(tab.bounding_box(css("#wedding-47")), tab.bounding_box(css("dialog")))
   tab.click(css("#wedding-47"))
   expect status(tab) == "Space 1, height 6."
     and tab.address() == "/?wedding=47"

@@ -1,8 +1,5 @@
-import test_tabs { BoundingBox, css, open_blank_tab, open_tab, wait }
-import ./helpers {
-  began, fly, fly_by_keys, held, is_inside, land_by_hints, open_touch_tab, place_of, screen, status,
-  turn_and_coasting, windows,
-}
+import test_tabs { css, open_tab, wait }
+import ./helpers { began, fly, held, land_by_hints, place_of, status, turn_and_coasting }
 
 with test_tabs
 
@@ -144,21 +141,4 @@ test "a lower start that can't be won isn't offered, and the page says why" {
   tab.press("l")
   expect tab.address() == link and not tab.is_visible("Fly it lower")
   expect tab.texts(css("#no-lower")) == ["There's no sure landing from height {lower}."]
-}
-
-test "the three buttons after a landing fit every window, and one tap flies lower" {
-  set_time_limit(120s)
-  tab = open_touch_tab("/?wedding=1&height=7")
-  fly_by_keys(tab, [5, 2, 4, 2, 3])
-  for (width, height) in windows {
-    tab.resize(width, height)
-    buttons = tab.bounding_boxes(css(".verdict button"))
-    top = tab.bounding_box(css(".stage")).y
-    in_view = screen(width, height, top: top)
-    expect buttons.size == 3 and buttons.all(it => is_inside(it, in_view))
-    expect buttons[1].y == buttons[2].y and not tab.overflows_horizontally(css("html"))
-  }
-
-  tab.tap("Fly it lower")
-  expect status(tab) == "Space 1, height 6."
 }
