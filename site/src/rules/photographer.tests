@@ -1,3 +1,4 @@
+// These set up their own boards. The tests that play the real deals are in ../photographer.tests.
 import ./flight { Flight }
 import ./lawn { Lawn }
 
