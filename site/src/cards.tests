@@ -1,5 +1,7 @@
 import test_tabs { css, open_tab, wait }
-import ./helpers { fly, held, one_turn, open_touch_tab, place_of, status, turn_and_coasting }
+import ./helpers {
+  fly, held, one_turn, open_touch_tab, patter, place_of, status, turn_and_coasting,
+}
 
 with test_tabs
 
@@ -128,4 +130,19 @@ test "a preview leaves out the moves of the card that would drop" {
   expect place_of(tab, "#couple") == (2, 0)
   expect tab.texts(css("#unseen"))
     == ["The cross would be on 6. A 3 could move the cake from 9 to 6."]
+}
+
+test "the photographer greets the balloon, and has something to say after each turn" {
+  tab = open_tab("/?wedding=1")
+  expect patter(tab) == "“A balloon! Oh, I must have it in the picture.”"
+  for (card, said) in [
+    (4, "Lovely. I'll hang on to that."),
+    (6, "Keep smiling, everyone!"),
+    (3, "Nobody move. Not yet…"),
+    (6, "Happy couple! 3 spaces this way, please."),
+    (2, "Band! March 2 spaces, and keep playing."),
+  ] {
+    fly(tab, [card])
+    expect patter(tab) == "“{said}”"
+  }
 }

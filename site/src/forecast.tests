@@ -92,6 +92,22 @@ test "something in the way is named before any burn, and in a preview, however f
   expect tab.name_of(css(".scene")).ends_with("With the 6 and no more, {warning}")
 }
 
+test "a preview changes the description only if it puts something in the way" {
+  tab = open_tab("/?wedding=1")
+  at_rest = tab.name_of(css(".scene"))
+  expect at_rest.ends_with("With no more, you would land on the marquee, on 3.")
+
+  tab.hover("Burn 3")
+  warning = "you would hit the marquee on 3. The cross would be on 4."
+  expect tab.name_of(css(".scene")).ends_with("With the 3 and no more, {warning}")
+  expect tab.texts(css("#unseen"))
+    == ["With no more, {warning} A 3 could move the cake from 9 to 6."]
+
+  tab.hover("Burn 4")
+  expect tab.name_of(css(".scene")) == at_rest
+  expect tab.texts(css("#unseen")) == ["The cross would be on 4."]
+}
+
 fn check_warning(tab: BrowserTab, name: Str, space: Int, caption: Str, cross: Int) {
   expect tab.texts(css("#landing")) == [caption] and tab.is_visible(css("#landing .sign"))
   expect place_of(tab, "#landing") == (cross, 0)

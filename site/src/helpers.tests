@@ -99,3 +99,6 @@ pub fn every_moment(start: Attempt) -> List<Attempt> {
 
   moments
 }
+
+// What the photographer is saying.
+pub fn patter(tab: BrowserTab) -> Text { tab.texts(css(".patter")).join("") }

@@ -40,6 +40,35 @@ fn is_inside(inner: BoundingBox, outer: BoundingBox) -> Bool {
 
 // The whole board.
 
+test "each layout gives the picture its width, and puts the cards and the status line in place" {
+  set_time_limit(120s)
+  tab = open_tab("/?wedding=1")
+  for (width, height, picture_width, cards_are) in [
+    (1920, 1080, 1418.0, CardsAre.under_status),
+    (1280, 800, 988.0, :under_status),
+    (1366, 660, 726.0, :under_status),
+    (800, 1000, 720.0, :under_status),
+    (390, 800, 387.0, :under_status),
+    (800, 360, 492.0, :beside),
+    (548, 320, 260.0, :beside),
+    (547, 320, 320.0, :over_status),
+  ] {
+    tab.resize(width, height)
+    (picture, cards) = (tab.bounding_box(css(".scene")), tab.bounding_box(css(".hand")))
+    said = tab.bounding_box(css(".ledge p"))
+    expect (picture.width - picture_width).abs() <= 1.0
+    expect match cards_are {
+      :under_status => is_above(picture, said) and is_above(said, cards)
+      :over_status => is_above(picture, cards) and is_above(cards, said)
+      :beside => picture.x + picture.width <= cards.x and not is_above(picture, cards)
+    }
+  }
+}
+
+type CardsAre = under_status | over_status | beside
+
+fn is_above(upper: BoundingBox, lower: BoundingBox) -> Bool { upper.y + upper.height <= lower.y }
+
 test "the highest heat and both players' cards fit on the screen together, in any window" {
   set_time_limit(120s)
   tab = open_with_or_without_touch("/?wedding=22")

@@ -1,4 +1,4 @@
-import test_tabs { css, open_blank_tab, open_tab }
+import test_tabs { BrowserTab, css, open_blank_tab, open_tab }
 import ./helpers { began, fly, held, land_by_hints, place_of, status }
 
 with test_tabs
@@ -96,6 +96,28 @@ test "the next wedding is a later one, even if an earlier one was skipped or the
   land_by_hints([tab])
   tab.click("Next wedding")
   expect tab.address() == "/?wedding={number + 1}"
+}
+
+fn open_with_all_landed(skipped: [Int]) -> BrowserTab {
+  landed = List.filled_by(50, i => i + 1).filter(it => not skipped.has(it)).map(it => "{it}")
+  tab = open_blank_tab()
+  tab.store(:local, "logbook", "\{\"landed\":[{landed.join(",")}]}")
+  tab.visit("/")
+  tab
+}
+
+test "the page opens at the first wedding that needs a landing, and the next one goes round" {
+  tab = open_with_all_landed([3, 31])
+  expect tab.is_visible("(Mabel & Otto)")
+  tab.visit("/?wedding=31")
+  fly(tab, [6, 4, 5, 2, 4, 2, 6])
+  expect tab.is_visible("You've landed at every wedding of the season!")
+  tab.click("Next wedding")
+  expect tab.address() == "/?wedding=3"
+}
+
+test "with all fifty landed, the page opens at the first" {
+  expect open_with_all_landed([]).is_visible("(Ada & Tom)")
 }
 
 test "two tabs that fly at the same time keep both landings" {

@@ -39,6 +39,20 @@ test "the description warns of the lake, and forecasts nothing once the balloon 
     == "You're in the lake. The marquee is on 3, the couple on 4, the band on 6 and the cake on 9."
 }
 
+test "the premise is in the sky until a card is previewed or burned" {
+  tab = open_tab("/?wedding=1")
+  premise = "Nearly out of fuel, and the last lawn has a wedding on it."
+  expect tab.has_text(css(".premise"), premise)
+  tab.hover("Burn 4")
+  expect tab.count(css(".premise")) == 0
+  tab.hover(css("h1"))
+  expect tab.has_text(css(".premise"), premise)
+  fly(tab, [4])
+  expect tab.count(css(".premise")) == 0
+  tab.click("Restart")
+  expect tab.has_text(css(".premise"), premise)
+}
+
 test "the second season's rules are stated, and read out, until a wedding's first burn" {
   tab = open_tab("/?wedding=30")
   expect tab.count(css(".new-rules")) == 0

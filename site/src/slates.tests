@@ -44,6 +44,23 @@ test "choosing the wedding that's being flown only closes the list, until the fl
   expect status(tab) == "Space 1, height 8." and tab.address() == "/?wedding=1"
 }
 
+test "the list says how hard each wedding is" {
+  tab = open_tab("/")
+  tab.click(css("#diary"))
+  runs = [("gentle", 5), ("tricky", 10), ("fiendish", 15), ("tricky", 3), ("fiendish", 17)]
+  expect tab.texts(css(".weddings small"))
+    == runs.flat_map(((word, count)) => List.filled(count, Text(word)))
+}
+
+test "once every card is undone, choosing the current wedding starts it at its own height" {
+  tab = open_tab("/?wedding=1&height=7")
+  fly(tab, [5])
+  tab.click("Undo")
+  tab.click(css("#diary"))
+  tab.click(css("#wedding-1"))
+  expect status(tab) == "Space 1, height 8." and tab.address() == "/?wedding=1"
+}
+
 test "the album gains one photo for each kind of ending" {
   tab = open_tab("/?wedding=2")
   fly(tab, [4, 5, 2, 3, 2, 3])
@@ -62,6 +79,7 @@ test "the album gains one photo for each kind of ending" {
 test "Rules gives the second season's two rules" {
   tab = open_tab("/")
   tab.click("Rules")
+  expect tab.texts(css("dialog h3")).last() == "In the second season, weddings 31 to 50"
   expect tab.has_text(css("dialog"), "The party runs. The couple, the band and the cake may pass")
   expect tab.has_text(css("dialog"), "two hands. A third card makes them drop the oldest at once")
 }

@@ -1,5 +1,5 @@
 import test_tabs { css, open_tab, wait }
-import ./helpers { began, fly, held, land_by_hints, place_of, status, turn_and_coasting }
+import ./helpers { began, fly, held, land_by_hints, patter, place_of, status, turn_and_coasting }
 
 with test_tabs
 
@@ -141,4 +141,29 @@ test "a lower start that can't be won isn't offered, and the page says why" {
   tab.press("l")
   expect tab.address() == link and not tab.is_visible("Fly it lower")
   expect tab.texts(css("#no-lower")) == ["There's no sure landing from height {lower}."]
+}
+
+test "a landing's photo goes on the side of the sky that the balloon isn't on" {
+  (wedding, cards, space, is_left) =
+    each((1, [4, 3, 5, 2, 2, 6][..], 7, false), (31, [6, 4, 5, 2, 4, 2, 6][..], 8, true))
+
+  tab = open_tab("/?wedding={wedding}")
+  tab.set_reduced_motion(true)
+  fly(tab, cards)
+  expect place_of(tab, "#aftermath") == (space, 0)
+  expect patter(tab) == "“You're not even in the shot!”"
+  expect tab.texts(css(".snapshot figcaption")) == ["Just a wedding"]
+  (photo, sky) = (tab.bounding_box(css(".snapshot")), tab.bounding_box(css(".scene")))
+  expect (photo.x < sky.x + sky.width / 2.0) == is_left
+}
+
+test "a catastrophe has its story, and delights the photographer" {
+  tab = open_tab("/?wedding=1")
+  fly(tab, [2, 4])
+  expect tab.is_visible("Eighty guests are now wearing the same tent.")
+  expect patter(tab) == "“Hold it… Perfect!”"
+  tab.visit("/?wedding=6")
+  fly(tab, [5, 2, 4, 5, 6, 2, 6])
+  wait(turn_and_coasting)
+  expect patter(tab) == "“Lovely! Could you do that again?”"
 }
