@@ -1,6 +1,6 @@
 // One try at a wedding, a phase at a time. Only this file can change an Attempt, so its claims hold
 // after every event on the page, even in the middle of a turn.
-import rules/flight { Card }
+import rules/balloon { Card, lake }
 import rules/game { Board, Game }
 import rules/lawn { Ending, Piece, Space, party_height }
 import rules/photographer
@@ -308,7 +308,7 @@ proof fn spent_cards_stay(attempt: Attempt, turn: Int) {
 
 // The limit on the spent cards, here and below, tells the prover that a burn has room for one more.
 proof fn the_lawn_shows_the_reply(next: Game, before: Game, card: Card) {
-  require follows(next, before, :resting) and before.board.spent.size <= flight.lake
+  require follows(next, before, :resting) and before.board.spent.size <= lake
   require not before.hand.is_empty() and next.board.spent.last() == card
 
   spec lit = before.after_burn(card).board
@@ -379,7 +379,7 @@ proof fn cards_add_up(attempt: Attempt, card: Card, turns: Int) {
 }
 
 proof fn a_turn_adds_up(now: Game, before: Game, phase: Phase, card: Card) {
-  require follows(now, before, phase) and before.board.spent.size <= flight.lake
+  require follows(now, before, phase) and before.board.spent.size <= lake
 
   spec burned = copies(now.board.spent, card) - copies(before.board.spent, card)
   claim copies(before.board.held, card) + burned

@@ -1,5 +1,5 @@
 // The two sides of the card table.
-import rules/flight { Card }
+import rules/balloon { Card, biggest_card, sink }
 import ./chalk/figures { Flame, Photographer }
 import ./play
 import ./words
@@ -7,12 +7,12 @@ import ./words
 pub view Hand() {
   <section class="hand" aria-label="Your burner cards">
     <p>
-      "Each turn you drift 1 and sink {flight.sink}. "
+      "Each turn you drift 1 and sink {sink}. "
       <span class="orange">"Burn a card"</span>
       " for lift two turns later."
     </p>
     <div class="cards">
-      for card in 1..=flight.biggest_card if play.wedding.hand.has(card) { <Pile card={card}/> }
+      for card in 1..=biggest_card if play.wedding.hand.has(card) { <Pile card={card}/> }
     </div>
   </section>
 }

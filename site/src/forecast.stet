@@ -1,5 +1,5 @@
 // What's chalked in ahead of the balloon: its path, the heat on its way, and its landing.
-import rules/flight { Lift }
+import rules/balloon { Lift, biggest_card }
 import rules/game { Board }
 import rules/lawn { Ending }
 import ./chalk/figures { Flame }
@@ -96,7 +96,7 @@ fn threats(board: Board) -> List<Threat> {
   })
 
   var taken = List<Int>()
-  for card in 1..=flight.biggest_card {
+  for card in 1..=biggest_card {
     for edit arrow in arrows {
       if arrow.card != card { continue }
       arrow.label_x = gaps_under(arrow).first_where(gap => not taken.has(gap))

@@ -1,5 +1,5 @@
 import test_tabs { BrowserTab, css, open_blank_tab, wait }
-import rules/flight
+import rules/balloon { biggest_card }
 import rules/game { Board }
 import ./attempt { Attempt }
 import ./season { Wedding }
@@ -82,7 +82,7 @@ pub fn starts_of(wedding: Wedding) -> List<Attempt> {
 pub fn every_moment(start: Attempt) -> List<Attempt> {
   var moments = List<Attempt>(), waiting: List<Attempt> = [start]
   while waiting.pop() is some(moment) {
-    for card in 1..=flight.biggest_card {
+    for card in 1..=biggest_card {
       if not moment.can_burn(card) { continue }
       var next = copy moment
       if next.burn(card) { waiting.push(next) }

@@ -1,5 +1,5 @@
 // The keyboard's shortcuts.
-import rules/flight { Card, biggest_card }
+import rules/balloon { Card, biggest_card }
 import widgets/shortcuts { Command }
 import ./play
 

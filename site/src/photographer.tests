@@ -1,6 +1,6 @@
 // The photographer's play over the real deals. These can't be in rules/photographer.tests, since
 // nothing in that folder may import the deals.
-import rules/flight { Card }
+import rules/balloon { Card }
 import rules/game { Board, Game, Move }
 import rules/photographer
 import rules/solver
@@ -53,8 +53,8 @@ fn blind_choice(board: Board) -> Move? {
   try replies.min_by(reply => {
     next = Game { board, hand: [] }.after_reply(reply)
     escapes = hands.count(hand => solver.can_land(Game { board: next.board, hand }))
-    party = next.board.lawn
-    gaps = [party.cake, party.couple, party.band].map(it => (it - board.balloon.landing()).abs())
+    lawn = next.board.lawn
+    gaps = [lawn.cake, lawn.couple, lawn.band].map(it => (it - board.balloon.landing()).abs())
     cost = 4 * escapes + if reply is none { hands.size } else { 0 }
     (not is_crash(next), cost, gaps.sorted()[0], gaps[0])
   })

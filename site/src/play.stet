@@ -1,6 +1,6 @@
 // The flight that's on the screen, and the pace at which its turns play out.
 import router
-import rules/flight { Card }
+import rules/balloon { Card }
 import rules/game
 import rules/lawn { Piece }
 import rules/solver

@@ -91,10 +91,10 @@ fn take_step(tab: BrowserTab, edit model: Attempt, step: Step) {
 }
 
 fn check_page(tab: BrowserTab, model: Attempt) {
-  (balloon, party) = (model.position.board.balloon, model.position.board.lawn)
+  (balloon, lawn) = (model.position.board.balloon, model.position.board.lawn)
   description = tab.attribute(css(".scene"), "aria-label") else panic("it has a description")
   expect description.contains(
-    "couple on {party.couple}, the band on {party.band} and the cake on {party.cake}."
+    "couple on {lawn.couple}, the band on {lawn.band} and the cake on {lawn.cake}."
   )
   expect tab.is_visible(css(".verdict")) == (model.ending() is not none)
   expect tab.is_visible("Fly it lower") == (model.one_lower() is not none)

@@ -76,13 +76,13 @@ view Picture() {
 // Nothing is ever quite rubbed out, so the whole flight can be read from the board.
 view Smudges() {
   for turn, before in play.earlier key turn {
-    (balloon, party) = (before.board.balloon, before.board.lawn)
+    (balloon, lawn) = (before.board.balloon, before.board.lawn)
     after = play.earlier.get(turn + 1)?.board.lawn else play.board.lawn
     <At id="old-balloon-{turn}" space={balloon.space} height={balloon.height}>
       <g class="smudge"><Balloon/></g>
     </At>
-    if game.move_between(party, after) is some(move) {
-      <At id="old-piece-{turn}" space={party.space_of(move.piece)}>
+    if game.move_between(lawn, after) is some(move) {
+      <At id="old-piece-{turn}" space={lawn.space_of(move.piece)}>
         <g class="smudge"><Figure piece={move.piece}/></g>
       </At>
     }

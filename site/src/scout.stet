@@ -3,7 +3,7 @@
 //
 //     stet eval --for 10m site/src/scout.stet 'search(each(1..=60), 5000).map(as_row)'
 import random { Rng }
-import rules/flight { Card, Flight, biggest_card, highest_start, lake, last_space, sink }
+import rules/balloon { Balloon, Card, biggest_card, highest_start, lake, last_space, sink }
 import rules/game { Board, Game, deck, hand_size }
 import rules/lawn { Lawn }
 import rules/photographer
@@ -42,9 +42,9 @@ pub fn as_row(deal: Game) -> Text {
 fn propose(edit rng: Rng) -> Game {
   marquee = 3 + rng.below(3)
   spaces = rng.sample(List.filled_by(last_space - 1, i => i + 2).filter(it => it != marquee), 3)
-  party = Lawn { marquee, couple: spaces[0], band: spaces[1], cake: spaces[2] }
-  balloon = Flight { space: 1, height: sink + 1 + rng.below(highest_start - sink) }
-  Game { board: Board(:first, balloon, party), hand: rng.sample(deck, hand_size).sorted() }
+  lawn = Lawn { marquee, couple: spaces[0], band: spaces[1], cake: spaces[2] }
+  balloon = Balloon { space: 1, height: sink + 1 + rng.below(highest_start - sink) }
+  Game { board: Board(:first, balloon, lawn), hand: rng.sample(deck, hand_size).sorted() }
 }
 
 // The pilot has to clear the marquee and do better than just burning everything and coasting. The

@@ -1,5 +1,5 @@
 // Each season's weddings, from the gentlest to the hardest, as scout.stet measures them.
-import rules/flight { Card, Flight }
+import rules/balloon { Balloon, Card }
 import rules/game { Board, Game, Season }
 import rules/lawn { Lawn, Space }
 import rules/solver
@@ -85,12 +85,12 @@ pub fn Wedding.difficulty(self) -> Str {
 // Whether this is the position in the wedding's row of the table, but at the given height, with
 // nothing yet played.
 pub spec fn Wedding.opens_with(self, position: Game, height: Int) -> Bool {
-  (board, party) = (position.board, position.board.lawn)
+  (board, lawn) = (position.board, position.board.lawn)
   position.hand == @hand
     and board.season == @season()
     and (board.balloon.space, board.balloon.height) == (1, height)
     and (board.balloon.heat_next_turn, board.balloon.heat_in_two_turns) == (0, 0)
-    and (party.marquee, party.couple, party.band, party.cake) == (@marquee, @couple, @band, @cake)
+    and (lawn.marquee, lawn.couple, lawn.band, lawn.cake) == (@marquee, @couple, @band, @cake)
     and board.spent.is_empty()
 }
 
@@ -110,8 +110,8 @@ pub fn Wedding.deal_from(self, height: Int) -> Game? {
   }
 
   if not (lowest_start <= height <= @height) { return none }
-  party = Lawn { marquee: @marquee, couple: @couple, band: @band, cake: @cake }
-  dealt = Game { board: Board(@season(), Flight { space: 1, height }, party), hand: @hand }
+  lawn = Lawn { marquee: @marquee, couple: @couple, band: @band, cake: @cake }
+  dealt = Game { board: Board(@season(), Balloon { space: 1, height }, lawn), hand: @hand }
   if solver.can_land(dealt) { dealt } else { none }
 }
 

@@ -16,7 +16,7 @@ test "every wedding is dealt seven cards of the deck, and allows a safe landing"
 test "a lower start changes nothing but the height" {
   start = each(starts_of(each(Wedding.all)))
   (own, height) = (start.wedding.deal(), start.start_height)
-  board = Board(own.board.season, Flight { ..own.board.balloon, height }, own.board.lawn)
+  board = Board(own.board.season, Balloon { ..own.board.balloon, height }, own.board.lawn)
   expect start.position == Game { board, hand: own.hand }
 }
 
@@ -135,9 +135,9 @@ test "each season keeps its deals, its rules and the photographer's replies" {
 }
 
 fn as_line(position: Game) -> Text {
-  (board, party) = (position.board, position.board.lawn)
+  (board, lawn) = (position.board, position.board.lawn)
   piles = [position.hand, board.spent, board.held].map(pile => pile.map(it => "{it}").join(""))
   moves = board.moves().map(it => "{it.piece.name} {it.card}")
-  "{board.balloon.space} {board.balloon.height} {party.marquee} {party.couple} {party.band} "
-    + "{party.cake} {piles.join("/")} {moves.join(",")}\n"
+  "{board.balloon.space} {board.balloon.height} {lawn.marquee} {lawn.couple} {lawn.band} "
+    + "{lawn.cake} {piles.join("/")} {moves.join(",")}\n"
 }

@@ -1,6 +1,6 @@
 // The dialogs that open over the board.
 import icons { Icon }
-import rules/flight
+import rules/balloon { sink }
 import rules/game { Season }
 import rules/lawn { Ending }
 import widgets/dialog { Dialog }
@@ -77,7 +77,7 @@ pub view Rules(on.close) {
     <p>
       "Each turn the photographer may spend one card to move the couple, the band or the cake exactly that many spaces toward the cross. They can't go past the cross, or stop on each other, in the marquee or in the lake. In the first season, they can't pass each other either. The photographer can't see your hand."
     </p>
-    <h3 class="blue">"3. You drift 1 space and sink {flight.sink}"</h3>
+    <h3 class="blue">"3. You drift 1 space and sink {sink}"</h3>
     <p>
       "You need a height of {lawn.marquee_height} to clear the marquee, and {lawn.party_height} to clear the couple, the band or the cake. Point at a card, or tap it once, to see where it would take you and which moves it would hand over."
     </p>

@@ -1,7 +1,7 @@
 // The band's part, played on a synthesizer.
 import browser
 import storage
-import rules/flight { Card }
+import rules/balloon { Card }
 import rules/lawn { Ending }
 
 // A browser allows sound only after a click or a key press, so this is made for the first note.

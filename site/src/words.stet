@@ -1,5 +1,5 @@
 // What the page says about a flight.
-import rules/flight { Card }
+import rules/balloon { Card }
 import rules/game { Board, Crash, Game, Move }
 import rules/lawn { Ending }
 
@@ -73,9 +73,9 @@ pub fn refusal(height: Int) -> Text { "There's no sure landing from height {heig
 // Everything in the picture that matters, for someone who can't see it. During a preview, `lit` has
 // its card burned.
 pub fn describe(board: Board, ending: Ending?, lit: Board? = none) -> Text {
-  party = board.lawn
-  now = "{status(board, ending)} The marquee is on {party.marquee}, the couple on {party.couple}, "
-    + "the band on {party.band} and the cake on {party.cake}."
+  lawn = board.lawn
+  now = "{status(board, ending)} The marquee is on {lawn.marquee}, the couple on {lawn.couple}, "
+    + "the band on {lawn.band} and the cake on {lawn.cake}."
   if ending is none { "{now} {heat(board)} {forecast(board, lit)}" } else { now }
 }
 

@@ -1,3 +1,5 @@
+import rules/balloon { Balloon }
+import rules/lawn { Lawn }
 import ./attempt { Attempt }
 import ./helpers { coast, every_moment, starts_of }
 import ./season { Wedding }
@@ -57,7 +59,7 @@ test "at every moment, the description names what's in the way and the cross, un
     if not is_flying { continue }
 
     cross = board.balloon.landing()
-    lawn.Lawn { marquee, couple, band, cake } = board.lawn
+    Lawn { marquee, couple, band, cake } = board.lawn
     things = [("marquee", marquee), ("couple", couple), ("band", band), ("cake", cake)]
     place: Text = match things.first_where(it => it.1 == cross) {
       some((name, _)) => "on the {name}, on {cross}"
@@ -91,7 +93,7 @@ test "at every moment, the description names what's in the way and the cross, un
 
 // Seven cards are all gone before the lake is this near.
 test "a preview would warn of the lake too" {
-  party = lawn.Lawn { marquee: 3, couple: 4, band: 5, cake: 6 }
-  position = Game { board: Board(:first, flight.Flight { space: 9, height: 9 }, party), hand: [2] }
+  lawn = Lawn { marquee: 3, couple: 4, band: 5, cake: 6 }
+  position = Game { board: Board(:first, Balloon { space: 9, height: 9 }, lawn), hand: [2] }
   expect preview(position, 2).contains(" You'd land in the lake. ")
 }

@@ -1,5 +1,5 @@
 // The parts of the picture that never change.
-import rules/flight { lake, last_space }
+import rules/balloon { lake, last_space }
 import ./grid { ground }
 
 pub view Scenery() {

@@ -1,7 +1,7 @@
 // The duel: who holds which cards, and the three steps of a turn.
 pub module
 
-import ./flight { Card, Flight, Place }
+import ./balloon { Balloon, Card, Place, biggest_card, lake }
 import ./lawn { Ending, Lawn, Piece }
 
 // A hand is dealt from these. The photographer knows the deck, but not which cards were dealt.
@@ -18,7 +18,7 @@ pub data Move { piece: Piece, card: Card }
 // Everything that's face up, and so all that the photographer is ever shown.
 pub type Board {
   pub readonly season: Season,
-  pub readonly balloon: Flight,
+  pub readonly balloon: Balloon,
   pub readonly lawn: Lawn,
   pub readonly spent: List<Card> = [],
 
@@ -35,7 +35,7 @@ pub type Board {
 
 pub data Game { board: Board, hand: List<Card> }
 
-pub fn Board.new(season: Season, balloon: Flight, lawn: Lawn) -> Board {
+pub fn Board.new(season: Season, balloon: Balloon, lawn: Lawn) -> Board {
   claim result.season == season and result.balloon == balloon and result.lawn == lawn
   claim result.spent.is_empty() and result.held.is_empty()
 
@@ -127,19 +127,19 @@ pub fn Board.is_last_turn(self) -> Bool { @after_drift().ending() is not none }
 pub fn Board.under_cross(self) -> Ending {
   spec cross = @balloon.landing()
   spec taken = [@lawn.marquee, @lawn.couple, @lawn.band, @lawn.cake]
-  claim (result == :grass) == (cross != flight.lake and every space in taken { space != cross })
+  claim (result == :grass) == (cross != lake and every space in taken { space != cross })
 
-  @lawn.ending(Flight { space: @balloon.landing(), height: 0 })
+  @lawn.ending(Balloon { space: @balloon.landing(), height: 0 })
     else panic("the ground ends a flight")
 }
 
 // Where the flight would end if nothing more were burned and nobody moved. Whoever is under the
 // basket as it leaves isn't hit.
-spec fn last_stop(party: Lawn, balloon: Flight) -> Flight {
-  decreases flight.lake - balloon.space
+spec fn last_stop(lawn: Lawn, balloon: Balloon) -> Balloon {
+  decreases lake - balloon.space
 
   next = balloon.after_drift()
-  if party.ending(next) is none { last_stop(party, next) } else { next }
+  if lawn.ending(next) is none { last_stop(lawn, next) } else { next }
 }
 
 // Whether the cross may be shown as a safe landing.
@@ -204,7 +204,7 @@ pub fn Board.moves(self) -> List<Move> {
       moves.has(tried) == (Int(tried.piece) < done and @after_move(tried) is not none)
     }
 
-    for card in 1..=flight.biggest_card {
+    for card in 1..=biggest_card {
       invariant every tried: Move {
         is_done = Int(tried.piece) < done or tried.piece == piece and tried.card < card
         moves.has(tried) == (is_done and @after_move(tried) is not none)

@@ -1,7 +1,7 @@
 const wedding = Lawn { couple: 2, marquee: 3, cake: 8, band: 10 }
 
 fn start(season: Season = :first) -> Game {
-  Game { board: Board(season, Flight { space: 1, height: 9 }, wedding), hand: [2, 3, 3] }
+  Game { board: Board(season, Balloon { space: 1, height: 9 }, wedding), hand: [2, 3, 3] }
 }
 
 test "one copy of a burned card goes to the photographer" {

@@ -2,7 +2,7 @@
 pub module
 
 import json { Json }
-import ./flight { Card, Flight, Place, lake, last_space }
+import ./balloon { Balloon, Card, Place, lake, last_space }
 
 // A basket at exactly these heights just scrapes over.
 pub const party_height = 2
@@ -82,7 +82,7 @@ fn Lawn.is_blocked(self, from: Space, to: Space, runs: Bool) -> Bool {
 }
 
 // What the balloon has touched, or none while it's still flying.
-pub fn Lawn.ending(self, balloon: Flight) -> Ending? {
+pub fn Lawn.ending(self, balloon: Balloon) -> Ending? {
   spec is_empty = balloon.space != @marquee
     and every piece: Piece { @space_of(piece) != balloon.space }
   claim (result == :grass) == (balloon.height == 0 and balloon.space <= last_space and is_empty)
@@ -109,7 +109,7 @@ pub fn Lawn.ending(self, balloon: Flight) -> Ending? {
 }
 
 // What the basket is only just clearing, if anything.
-pub fn Lawn.near_miss(self, balloon: Flight) -> Ending? {
+pub fn Lawn.near_miss(self, balloon: Balloon) -> Ending? {
   claim result != :grass and result != :lake
   claim (result == :marquee) == (balloon.space == @marquee and balloon.height == marquee_height)
   claim (result == :couple) == (balloon.space == @couple and balloon.height == party_height)
@@ -117,6 +117,6 @@ pub fn Lawn.near_miss(self, balloon: Flight) -> Ending? {
   claim (result == :cake) == (balloon.space == @cake and balloon.height == party_height)
 
   if @ending(balloon) is not none { return none }
-  below = try @ending(Flight { ..balloon, height: balloon.height - 1 })
+  below = try @ending(Balloon { ..balloon, height: balloon.height - 1 })
   if below == :grass { none } else { below }
 }

@@ -1,6 +1,6 @@
 const lawn = Lawn { couple: 2, marquee: 4, cake: 7, band: 10 }
 
-fn over(space: Place, height: Int) -> Flight { Flight { space, height } }
+fn over(space: Place, height: Int) -> Balloon { Balloon { space, height } }
 
 test "a piece moves exactly as far as the card says, from either side" {
   expect lawn.after_move(:couple, 3, 8) == Lawn { ..lawn, couple: 5 }

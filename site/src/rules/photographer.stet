@@ -1,7 +1,7 @@
 // The computer's play. It's given only the Board, so it has no way to see the pilot's hand.
 pub module
 
-import ./flight { Card, biggest_card }
+import ./balloon { Card, biggest_card }
 import ./game { Board, Game, Move, deck, hand_size }
 import ./lawn { Piece }
 import ./solver

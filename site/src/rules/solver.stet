@@ -2,7 +2,7 @@
 // hand.
 pub module
 
-import ./flight { Card, biggest_card, lake }
+import ./balloon { Card, biggest_card, lake }
 import ./game { Game, Move }
 
 // What "a safe landing against the best play" means: the pilot has a card such that, whatever the

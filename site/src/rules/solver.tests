@@ -1,11 +1,11 @@
-import ./flight { Flight }
+import ./balloon { Balloon }
 import ./game { Board }
 import ./lawn { Lawn }
 
 // The balloon comes down on 6 next turn, whatever it burns. The cake is three spaces from there.
 fn last_turn(hand: List<Card>) -> Game {
-  party = Lawn { band: 1, couple: 2, marquee: 4, cake: 9 }
-  Game { board: Board(:first, Flight { space: 5, height: 3 }, party), hand }
+  lawn = Lawn { band: 1, couple: 2, marquee: 4, cake: 9 }
+  Game { board: Board(:first, Balloon { space: 5, height: 3 }, lawn), hand }
 }
 
 test "the last card mustn't be one that brings anything under the basket" {

@@ -15,29 +15,36 @@ pub type Card = Int where 1 <= it <= biggest_card
 pub type Heat = Int where 0 <= it <= biggest_card
 pub type Place = Int where 1 <= it <= lake
 
-// Even the biggest card only just beats the sinking, which limits how high a balloon can get.
-pub data Flight { space: Place, height: Int, heat_next_turn: Heat = 0, heat_in_two_turns: Heat = 0 }
-  where 0 <= height <= highest_start + (space - 1) * (biggest_card - sink)
+// The balloon at one moment. Even the biggest card only just beats the sinking, which limits how
+// high it can get.
+pub data Balloon {
+  space: Place,
+  height: Int,
+  heat_next_turn: Heat = 0,
+  heat_in_two_turns: Heat = 0,
+} where 0 <= height <= highest_start + (space - 1) * (biggest_card - sink)
 
-pub fn Flight.after_burn(self, card: Card) -> Flight { Flight { ..self, heat_in_two_turns: card } }
+pub fn Balloon.after_burn(self, card: Card) -> Balloon {
+  Balloon { ..self, heat_in_two_turns: card }
+}
 
 // Nothing lies beyond the lake, so a balloon that has reached it drifts no further.
-pub fn Flight.after_drift(self) -> Flight {
+pub fn Balloon.after_drift(self) -> Balloon {
   claim if @space < lake { result.space == @space + 1 }
 
   if @space == lake { return self }
-  Flight {
+  Balloon {
     space: @space + 1,
     height: max(@height - sink + @heat_next_turn, 0),
     heat_next_turn: @heat_in_two_turns,
   }
 }
 
-pub fn Flight.is_down(self) -> Bool { @height == 0 or @space == lake }
+pub fn Balloon.is_down(self) -> Bool { @height == 0 or @space == lake }
 
 // The height over a space ahead, if nothing more were burned and there were no ground to stop at.
 // It's worked out in one sum, so that it can't share a mistake with `after_drift`.
-spec fn height_over(balloon: Flight, space: Int) -> Int {
+spec fn height_over(balloon: Balloon, space: Int) -> Int {
   turns = space - balloon.space
   first_heat = if turns >= 1 { balloon.heat_next_turn } else { 0 }
   second_heat = if turns >= 2 { balloon.heat_in_two_turns } else { 0 }
@@ -45,7 +52,7 @@ spec fn height_over(balloon: Flight, space: Int) -> Int {
 }
 
 // Where the balloon would come down on a bare lawn, if it burned nothing more.
-pub fn Flight.landing(self) -> Place {
+pub fn Balloon.landing(self) -> Place {
   decreases lake - @space
   claim result >= @space
   claim (result == @space) == @is_down()
@@ -56,7 +63,7 @@ pub fn Flight.landing(self) -> Place {
 }
 
 // Where the balloon will be on each turn, from the next one up to its landing.
-pub fn Flight.path(self) -> List<Flight> {
+pub fn Balloon.path(self) -> List<Balloon> {
   decreases lake - @space
   claim result.size == @landing() - @space
   claim every i, step in result {
@@ -69,7 +76,7 @@ pub fn Flight.path(self) -> List<Flight> {
 pub data Lift { heat: Heat, key space: Int, height: Int }
 
 // The heat that's on its way, and where each lot of it will put the balloon.
-pub fn Flight.lifts(self) -> List<Lift> {
+pub fn Balloon.lifts(self) -> List<Lift> {
   claim every lift in result {
     lift.space == @space + 1 and lift.heat == @heat_next_turn
       or lift.space == @space + 2 and lift.heat == @heat_in_two_turns
@@ -91,7 +98,7 @@ pub fn Flight.lifts(self) -> List<Lift> {
 
 // A card does nothing on the next turn, and lifts by its number on the one after, whatever is
 // burned in between. After that its heat is gone.
-pub proof fn heat_arrives_on_time(start: Flight, card: Card, next_card: Card) {
+pub proof fn heat_arrives_on_time(start: Balloon, card: Card, next_card: Card) {
   require start.space + 2 <= lake
 
   spec first = start.after_burn(card).after_drift()
@@ -104,7 +111,7 @@ pub proof fn heat_arrives_on_time(start: Flight, card: Card, next_card: Card) {
 }
 
 // The next two steps of the path are just what happens, whatever is burned between them.
-pub proof fn the_path_comes_true(balloon: Flight, next_card: Card) {
+pub proof fn the_path_comes_true(balloon: Balloon, next_card: Card) {
   require not balloon.is_down()
 
   spec path = balloon.path()
@@ -117,7 +124,7 @@ pub proof fn the_path_comes_true(balloon: Flight, next_card: Card) {
 }
 
 // With no more burns the whole path comes true, and the cross stays where it is.
-pub proof fn coasting_follows_the_path(balloon: Flight) {
+pub proof fn coasting_follows_the_path(balloon: Balloon) {
   require not balloon.is_down()
 
   spec next = balloon.after_drift()
@@ -125,7 +132,7 @@ pub proof fn coasting_follows_the_path(balloon: Flight) {
   claim next.landing() == balloon.landing()
 }
 
-pub proof fn a_burn_never_brings_the_landing_nearer(balloon: Flight, card: Card) {
+pub proof fn a_burn_never_brings_the_landing_nearer(balloon: Balloon, card: Card) {
   require balloon.heat_in_two_turns == 0
   claim balloon.after_burn(card).landing() >= balloon.landing()
 }
