@@ -95,7 +95,7 @@ The proofs are about the game's state. They don't cover how it's drawn or worded
 
 ## What's only tested
 
-- **That your cards, the photographer's and all the heat are shown.** Tests take generated steps on the page and on an `Attempt`, and compare the two after each step and each phase of a turn.
+- **That your cards, the photographer's and all the heat are shown.** Tests take generated steps on the page and on a `Flight`, and compare the two after each step and each phase of a turn.
 - **That they can be seen.** In six windows, from a small phone to a desktop, tests measure the heat at its highest and lowest, and the photographer's fullest hand. In 66 sizes, another checks that the highest heat and both players' cards fit on the screen together, though the heading may have to be scrolled away. So do the longest preview and the card that it would drop. A phone leaves out the words over the heat, so there its space shows when it's due, and it's struck out if it's too late.
 - **That small windows can be read.** In 63 sizes from 320 by 220, and seven crowded states of the board, a test checks the picture's width, and that no words cover others or lie out of reach.
 - **That high-contrast themes can be read.** Stet's tabs can't force colors, so test/forced_colors.mjs drives Chromium itself. In eight states, dark and light, it measures the contrast of the words on the screen, and checks that pairs and the other marks show. The themes are emulated.
@@ -115,10 +115,10 @@ Nothing checks the tunes or how the animations look. Tests read the words that a
 
 | In site/src | What it has |
 |-|-|
-| rules/flight, lawn, game | The rules |
+| rules/balloon, lawn, game | The rules |
 | rules/solver, photographer | Perfect play, and the computer's play |
 | season, scout | The deals and their lower starts, the search that found the first season's, and the survey of their odds and traps |
-| attempt | One flight, a phase at a time |
+| flight | One flight, a phase at a time |
 | play, logbook, keys, sound | The page's state and pace, and what it saves and hears |
 | app, scene, forecast, cards, verdict, photo, slates, words | The views and their sentences |
 | chalk/ | The drawings |

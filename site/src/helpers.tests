@@ -1,7 +1,7 @@
 import test_tabs { BrowserTab, css, open_blank_tab, wait }
 import rules/balloon { biggest_card }
 import rules/game { Board }
-import ./attempt { Attempt }
+import ./flight { Flight }
 import ./season { Wedding }
 
 // The three phases of a turn take up to 2s together (play.length_of), and this has a little over.
@@ -72,15 +72,15 @@ pub fn coast(board: Board) -> Board {
 }
 
 // A wedding from its own height, and from every lower one that's allowed.
-pub fn starts_of(wedding: Wedding) -> List<Attempt> {
+pub fn starts_of(wedding: Wedding) -> List<Flight> {
   List
     .filled_by(wedding.height, i => wedding.height - i)
-    .filter_map(height => Attempt.from_height(wedding, height))
+    .filter_map(height => Flight.from_height(wedding, height))
 }
 
 // Every state that the page can be in from here on, whichever cards are burned.
-pub fn every_moment(start: Attempt) -> List<Attempt> {
-  var moments = List<Attempt>(), waiting: List<Attempt> = [start]
+pub fn every_moment(start: Flight) -> List<Flight> {
+  var moments = List<Flight>(), waiting: List<Flight> = [start]
   while waiting.pop() is some(moment) {
     for card in 1..=biggest_card {
       if not moment.can_burn(card) { continue }

@@ -4,12 +4,12 @@ import rules/balloon { Card }
 import rules/game
 import rules/lawn { Piece }
 import rules/solver
-import ./attempt { Attempt, Phase }
+import ./flight { Flight, Phase }
 import ./logbook
 import ./season { Wedding, lowest_start }
 import ./sound
 
-var current = opening_attempt()
+var current = opening_flight()
 
 // The lower start that the link asked for and didn't get, until a burn or another wedding.
 pub var refused_height = opening_refusal(@current)
@@ -72,13 +72,13 @@ task correct_address {
   if @refused_height is not none { show_address() }
 }
 
-fn opening_attempt() -> Attempt {
-  linked = linked_wedding() else return Attempt(logbook.next_after(0) else :ada)
-  height = linked_height() else return Attempt(linked)
-  Attempt.from_height(linked, height) else Attempt(linked)
+fn opening_flight() -> Flight {
+  linked = linked_wedding() else return Flight(logbook.next_after(0) else :ada)
+  height = linked_height() else return Flight(linked)
+  Flight.from_height(linked, height) else Flight(linked)
 }
 
-fn opening_refusal(opening: Attempt) -> Int? {
+fn opening_refusal(opening: Flight) -> Int? {
   height = try linked_height()
   is_refused = linked_wedding() is not none and lowest_start <= height < opening.start_height
   if is_refused { height } else { none }

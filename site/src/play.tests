@@ -1,4 +1,4 @@
-// These take the same steps on the page and on an Attempt, whose rules are proved, and read the
+// These take the same steps on the page and on a Flight, whose rules are proved, and read the
 // page back after each one.
 import test_tabs { BrowserTab, css, open_blank_tab, wait }
 import rules/game { Board }
@@ -20,24 +20,24 @@ type Step =
   | choose_current
 
 // The sound is off, since that would take the tests to Chromium.
-fn open_quietly(opening: Attempt) -> BrowserTab {
+fn open_quietly(opening: Flight) -> BrowserTab {
   tab = open_blank_tab()
   tab.store(:local, "sound", "false")
   tab.visit(address_for(opening))
   tab
 }
 
-fn address_for(model: Attempt) -> Text {
+fn address_for(model: Flight) -> Text {
   own = "/?wedding={model.wedding.number()}"
   if model.start_height == model.wedding.height { own } else { "{own}&height={model.start_height}" }
 }
 
-fn pick_start(opening: Wedding, place: u8) -> Attempt {
+fn pick_start(opening: Wedding, place: u8) -> Flight {
   starts = starts_of(opening)
   starts[Int(place) % starts.size]
 }
 
-fn take_step(tab: BrowserTab, edit model: Attempt, step: Step) {
+fn take_step(tab: BrowserTab, edit model: Flight, step: Step) {
   hand = copy model.position.hand
   match step {
     :press(card) => {
@@ -73,7 +73,7 @@ fn take_step(tab: BrowserTab, edit model: Attempt, step: Step) {
     }
     :restart => {
       tab.press("r")
-      model = Attempt.from_height(model.wedding, model.start_height) else panic("it began there")
+      model = Flight.from_height(model.wedding, model.start_height) else panic("it began there")
     }
     :lower => {
       tab.press("l")
@@ -90,7 +90,7 @@ fn take_step(tab: BrowserTab, edit model: Attempt, step: Step) {
   check_page(tab, model)
 }
 
-fn check_page(tab: BrowserTab, model: Attempt) {
+fn check_page(tab: BrowserTab, model: Flight) {
   (balloon, lawn) = (model.position.board.balloon, model.position.board.lawn)
   description = tab.attribute(css(".scene"), "aria-label") else panic("it has a description")
   expect description.contains(
@@ -108,7 +108,7 @@ fn check_page(tab: BrowserTab, model: Attempt) {
   }
 }
 
-fn check_cards(tab: BrowserTab, model: Attempt) {
+fn check_cards(tab: BrowserTab, model: Flight) {
   expect tab.texts(css(".held")) == model.position.board.held.map(it => "{it}")
   if model.ending() is none {
     in_hand = tab.texts(css(".burner:not(.gone) b")) + tab.texts(css(".burner.pair b"))
@@ -139,7 +139,7 @@ fn check_forecast(tab: BrowserTab, shown: Board) {
   }
 }
 
-fn play_turns(tab: BrowserTab, edit model: Attempt, cards: [Card]) {
+fn play_turns(tab: BrowserTab, edit model: Flight, cards: [Card]) {
   for card in cards {
     take_step(tab, edit model, :press(card))
     take_step(tab, edit model, :end_turn)
@@ -176,7 +176,7 @@ test "the cards and the heat are all shown through any flight" (
 
 test "coasting can be interrupted in any phase, and play goes on from there" {
   set_time_limit(120s)
-  var model = Attempt(:ada)
+  var model = Flight(:ada)
   tab = open_quietly(model)
   play_turns(tab, edit model, [4, 2, 5, 2, 6, 6])
   take_step(tab, edit model, :press(3))

@@ -2,7 +2,7 @@ import codec
 import sha256 { Sha256 }
 import rules/game { Move, deck }
 import rules/photographer
-import ./attempt { Attempt }
+import ./flight { Flight }
 import ./helpers { every_moment, starts_of }
 import ./scout
 
@@ -128,7 +128,7 @@ test "each season keeps its deals, its rules and the photographer's replies" {
 
   var digest = Sha256()
   for wedding in weddings_of(which) {
-    for moment in every_moment(Attempt(wedding)) { digest.add(as_line(moment.position)) }
+    for moment in every_moment(Flight(wedding)) { digest.add(as_line(moment.position)) }
   }
 
   expect codec.hex(digest.digest()) == expected

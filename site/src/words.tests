@@ -1,13 +1,13 @@
 import rules/balloon { Balloon }
 import rules/lawn { Lawn }
-import ./attempt { Attempt }
+import ./flight { Flight }
 import ./helpers { coast, every_moment, starts_of }
 import ./season { Wedding }
 
-fn board_after_this_drift(take attempt: Attempt) -> Board {
-  while attempt.phase != :drifting { attempt.advance() }
-  attempt.advance()
-  attempt.position.board
+fn board_after_this_drift(take flight: Flight) -> Board {
+  while flight.phase != :drifting { flight.advance() }
+  flight.advance()
+  flight.position.board
 }
 
 test "every preview comes true, unless a move that it warns of causes a crash" {

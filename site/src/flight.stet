@@ -1,4 +1,4 @@
-// One try at a wedding, a phase at a time. Only this file can change an Attempt, so its claims hold
+// One flight, a phase at a time. Only this file can change a Flight, so its claims hold
 // after every event on the page, even in the middle of a turn.
 import rules/balloon { Card, lake }
 import rules/game { Board, Game }
@@ -9,7 +9,7 @@ import ./season { Wedding }
 
 pub type Phase = resting | burning | replying | drifting
 
-pub type Attempt {
+pub type Flight {
   pub readonly wedding: Wedding,
   pub readonly start_height: Int,
   pub readonly position: Game,
@@ -81,24 +81,24 @@ spec fn keeps_time(position: Game, turns: Int) -> Bool {
     and balloon.heat_in_two_turns == (spent.get(balloon.space - 1) else 0)
 }
 
-pub fn Attempt.new(wedding: Wedding) -> Attempt {
+pub fn Flight.new(wedding: Wedding) -> Flight {
   claim result.wedding == wedding and result.earlier.is_empty()
   claim result.start_height == wedding.height
 
-  Attempt { wedding, start_height: wedding.height, position: wedding.deal() }
+  Flight { wedding, start_height: wedding.height, position: wedding.deal() }
 }
 
-pub fn Attempt.from_height(wedding: Wedding, height: Int) -> Attempt? {
+pub fn Flight.from_height(wedding: Wedding, height: Int) -> Flight? {
   claim (result is not none) == wedding.can_start_from(height)
   claim if result is some(fresh) {
     fresh.wedding == wedding and fresh.start_height == height and fresh.earlier.is_empty()
   }
 
-  Attempt { wedding, start_height: height, position: try wedding.deal_from(height) }
+  Flight { wedding, start_height: height, position: try wedding.deal_from(height) }
 }
 
 // Starts a wedding at its own height. It returns false if that wedding is being flown already.
-pub fn Attempt.start(edit self, next: Wedding) -> Bool {
+pub fn Flight.start(edit self, next: Wedding) -> Bool {
   // From its first burn until it ends, a flight is given up only for another wedding.
   spec is_under_way = not (old @position).board.spent.is_empty() and (old self).ending() is none
   claim result == (next != old @wedding or not is_under_way)
@@ -109,42 +109,42 @@ pub fn Attempt.start(edit self, next: Wedding) -> Bool {
   }
 
   if next == @wedding and not @earlier.is_empty() and @ending() is none { return false }
-  self = Attempt(next)
+  self = Flight(next)
   true
 }
 
 // The flight that "Fly it lower" would begin, if it's on offer.
-pub fn Attempt.one_lower(self) -> Attempt? {
+pub fn Flight.one_lower(self) -> Flight? {
   claim (result is not none) == (@ending() == :grass and @wedding.can_start_from(@start_height - 1))
   claim if result is some(next) {
     next.wedding == @wedding and next.start_height == @start_height - 1 and next.earlier.is_empty()
   }
 
-  if @ending() == :grass { Attempt.from_height(@wedding, @start_height - 1) } else { none }
+  if @ending() == :grass { Flight.from_height(@wedding, @start_height - 1) } else { none }
 }
 
 // A flight is judged only where a drift ends, as it is by the solver. In the middle of a turn,
 // someone may step onto the space that the balloon is leaving, and isn't hit.
-pub fn Attempt.ending(self) -> Ending? {
+pub fn Flight.ending(self) -> Ending? {
   claim if @phase == :resting { result == @position.board.ending() }
 
   if @phase == :resting { @position.board.ending() } else { none }
 }
 
 // Whether this piece has been moved under a basket that's too low for it, or is on its way through.
-pub fn Attempt.is_ducking(self, piece: Piece) -> Bool {
+pub fn Flight.is_ducking(self, piece: Piece) -> Bool {
   (balloon, to) = (@position.board.balloon, @position.board.lawn.space_of(piece))
   if @phase == :resting or balloon.height >= party_height { return false }
   from = @earlier[@earlier.size - 1].board.lawn.space_of(piece)
   to == balloon.space or @phase == :replying and from < balloon.space < to
 }
 
-pub fn Attempt.is_choosing(self) -> Bool { @phase == :resting and @position.board.ending() is none }
+pub fn Flight.is_choosing(self) -> Bool { @phase == :resting and @position.board.ending() is none }
 
-pub fn Attempt.can_burn(self, card: Card) -> Bool { @is_choosing() and @position.hand.has(card) }
+pub fn Flight.can_burn(self, card: Card) -> Bool { @is_choosing() and @position.hand.has(card) }
 
 // Begins a turn, and returns false if that card can't be burned now.
-pub fn Attempt.burn(edit self, card: Card) -> Bool {
+pub fn Flight.burn(edit self, card: Card) -> Bool {
   spec before = old @position
   claim result
     == (old @phase == :resting and before.board.ending() is none and before.hand.has(card))
@@ -166,7 +166,7 @@ pub fn Attempt.burn(edit self, card: Card) -> Bool {
 }
 
 // Ends the phase that's being shown, and begins the next.
-pub fn Attempt.advance(edit self) {
+pub fn Flight.advance(edit self) {
   spec balloon = old @position.board.balloon
   claim match old @phase {
     :resting => identical(self, old self)
@@ -209,7 +209,7 @@ fn reply(edit board: Board) -> Phase {
 }
 
 // Turns are counted from 0. This returns false unless a card was burned on that turn.
-pub fn Attempt.go_back_to(edit self, turn: Int) -> Bool {
+pub fn Flight.go_back_to(edit self, turn: Int) -> Bool {
   claim result == (0 <= turn < (old @position).board.spent.size)
   claim if result {
     @position == (old @earlier)[turn]
@@ -229,7 +229,7 @@ pub fn Attempt.go_back_to(edit self, turn: Int) -> Bool {
 }
 
 // Takes back the last card, along with any coasting that followed it.
-pub fn Attempt.undo(edit self) -> Bool {
+pub fn Flight.undo(edit self) -> Bool {
   spec burned = (old @position).board.spent.size
   claim result == (burned > 0)
   claim if result {
@@ -246,7 +246,7 @@ pub fn Attempt.undo(edit self) -> Bool {
 }
 
 // The turn whose card threw the landing away. Every deal can be won, so every crash has one.
-pub fn Attempt.blamed_turn(self) -> Int? {
+pub fn Flight.blamed_turn(self) -> Int? {
   claim (result is not none) == (@ending() is some(ending) and ending != :grass)
   claim if result is some(turn) {
     0 <= turn < @position.board.spent.size
@@ -268,7 +268,7 @@ pub fn Attempt.blamed_turn(self) -> Int? {
 pub data Walk { piece: Piece, from: Space, to: Space }
 
 // What the photographer did on this turn, if that was to spend the number that was just burned.
-pub fn Attempt.comeback(self, turn: Int) -> Walk? {
+pub fn Flight.comeback(self, turn: Int) -> Walk? {
   require @phase == :resting and 0 <= turn < @position.board.spent.size
   spec card = @position.board.spent[turn]
   spec lit = @earlier[turn].after_burn(card).board
@@ -293,17 +293,17 @@ pub fn Attempt.comeback(self, turn: Int) -> Walk? {
 }
 
 // How things stood as a turn began, or how they stand now if it hasn't begun.
-spec fn Attempt.at(self, turn: Int) -> Game { @earlier.get(turn) else @position }
+spec fn Flight.at(self, turn: Int) -> Game { @earlier.get(turn) else @position }
 
-proof fn spent_cards_stay(attempt: Attempt, turn: Int) {
-  require 0 <= turn <= attempt.earlier.size
-  decreases attempt.earlier.size - turn
+proof fn spent_cards_stay(flight: Flight, turn: Int) {
+  require 0 <= turn <= flight.earlier.size
+  decreases flight.earlier.size - turn
 
-  spec then = attempt.at(turn).board.spent
-  spec now = attempt.position.board.spent
+  spec then = flight.at(turn).board.spent
+  spec now = flight.position.board.spent
   claim then.size <= now.size and every i, card in then { now[i] == card }
 
-  if turn < attempt.earlier.size { spent_cards_stay(attempt, turn + 1) }
+  if turn < flight.earlier.size { spent_cards_stay(flight, turn + 1) }
 }
 
 // The limit on the spent cards, here and below, tells the prover that a burn has room for one more.
@@ -326,19 +326,19 @@ proof fn coasting_is_blameless(next: Game, before: Game) {
 }
 
 // Each burned card is exactly one of held, used or dropped.
-pub proof fn every_card_is_accounted_for(attempt: Attempt, card: Card) {
-  spec board = attempt.position.board
+pub proof fn every_card_is_accounted_for(flight: Flight, card: Card) {
+  spec board = flight.position.board
   claim copies(board.spent, card)
-    == copies(board.held, card) + attempt.gone(card, attempt.earlier.size)
-  claim if attempt.wedding.number() > 30 { board.held.size <= 2 }
+    == copies(board.held, card) + flight.gone(card, flight.earlier.size)
+  claim if flight.wedding.number() > 30 { board.held.size <= 2 }
 
-  cards_add_up(attempt, card, attempt.earlier.size)
+  cards_add_up(flight, card, flight.earlier.size)
 }
 
 spec fn copies(cards: [Card], card: Card) -> Int { cards.count(it => it == card) }
 
 // How many of this card were used or dropped on the first so many turns.
-spec fn Attempt.gone(self, card: Card, turns: Int) -> Int {
+spec fn Flight.gone(self, card: Card, turns: Int) -> Int {
   decreases max(turns, 0)
 
   if turns <= 0 { return 0 }
@@ -364,17 +364,17 @@ spec fn dropped(before: Game, card: Card) -> Int {
   if is_third and board.held[0] == card { 1 } else { 0 }
 }
 
-proof fn cards_add_up(attempt: Attempt, card: Card, turns: Int) {
-  require 0 <= turns <= attempt.earlier.size
+proof fn cards_add_up(flight: Flight, card: Card, turns: Int) {
+  require 0 <= turns <= flight.earlier.size
   decreases turns
 
-  spec board = attempt.at(turns).board
-  claim copies(board.spent, card) == copies(board.held, card) + attempt.gone(card, turns)
+  spec board = flight.at(turns).board
+  claim copies(board.spent, card) == copies(board.held, card) + flight.gone(card, turns)
 
   if turns > 0 {
-    cards_add_up(attempt, card, turns - 1)
-    phase = if turns < attempt.earlier.size { Phase.resting } else { attempt.phase }
-    a_turn_adds_up(attempt.at(turns), attempt.at(turns - 1), phase, card)
+    cards_add_up(flight, card, turns - 1)
+    phase = if turns < flight.earlier.size { Phase.resting } else { flight.phase }
+    a_turn_adds_up(flight.at(turns), flight.at(turns - 1), phase, card)
   }
 }
 
@@ -393,11 +393,11 @@ proof fn a_turn_adds_up(now: Game, before: Game, phase: Phase, card: Card) {
 }
 
 // The page never announces an ending and then flies on.
-pub fn an_ending_is_final(edit attempt: Attempt, card: Card) -> Bool {
+pub fn an_ending_is_final(edit flight: Flight, card: Card) -> Bool {
   claim result
 
-  if attempt.ending() is none { return true }
-  ended = copy attempt
-  attempt.advance()
-  not attempt.burn(card) and attempt == ended
+  if flight.ending() is none { return true }
+  ended = copy flight
+  flight.advance()
+  not flight.burn(card) and flight == ended
 }
