@@ -6,12 +6,12 @@ import ./keys
 import ./logbook
 import ./play
 import ./scene { Scene }
-import ./slates { Album, Diary, Rules }
+import ./slates { Album, Rules, WeddingList }
 import ./sound
 import ./verdict { Verdict }
 import ./words
 
-type Slate = diary | album | rules
+type Slate = weddings | album | rules
 
 var open_slate: Slate? = none
 
@@ -26,7 +26,7 @@ view Page() {
     </div>
     if @open_slate is some(slate) {
       match slate {
-        :diary => <Diary on.close={@open_slate = none}/>
+        :weddings => <WeddingList on.close={@open_slate = none}/>
         :rules => <Rules on.close={@open_slate = none}/>
         :album => <Album on.close={@open_slate = none}/>
       }
@@ -38,7 +38,7 @@ view Heading() {
   <header>
     <h1>"Anywhere but the " <span class="pink">"Cake"</span></h1>
     <div class="row">
-      <button id="diary" class="chalked quiet" on.click={@open_slate = :diary}>
+      <button id="open-list" class="chalked quiet" on.click={@open_slate = :weddings}>
         <Icon name={icons.calendar_heart}/>
         "Wedding {play.wedding.number()}"
         <span class="wide-only">"({play.wedding.names})"</span>

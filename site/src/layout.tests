@@ -286,7 +286,7 @@ test "in a small, wide window, the second season's rules leave the heading and t
     tab.resize(width, height)
     rules = tab.bounding_box(css(".new-rules"))
     expect rules.y >= 0.0 and tab.bounding_box(css(".scene")).width >= 260.0
-    expect not tab.bounding_boxes(css("h1, #diary, .began")).any(it => it.overlaps(rules))
+    expect not tab.bounding_boxes(css("h1, #open-list, .began")).any(it => it.overlaps(rules))
   }
 }
 
@@ -383,7 +383,7 @@ test "the list opens with the current wedding in view, and Close too" {
   tab.set_reduced_motion(true)
   for (width, height) in windows[..] + [smallest_window] {
     tab.resize(width, height)
-    tab.click(css("#diary"))
+    tab.click(css("#open-list"))
     in_view = screen(width, height)
     (slate, top) = (tab.bounding_box(css("dialog")), tab.bounding_box(css("dialog .top")))
     current = tab.bounding_box(css("#wedding-{number}"))

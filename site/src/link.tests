@@ -36,7 +36,7 @@ test "a refusal stays through anything but a burn or another wedding" {
   // This hand has no 1.
   for key in ["1", "h", "u", "r", "l"] { tab.press(key) }
   for (number, said) in [(2, "There's no sure landing from height 8."), (1, ""), (2, "")] {
-    tab.click(css("#diary"))
+    tab.click(css("#open-list"))
     tab.click(css("#wedding-{number}"))
     expect refusal(tab) == said
   }

@@ -24,7 +24,7 @@ test "a later visit remembers landings, but doesn't count a crash as one" {
   fly(tab, winning_cards)
   tab.reload()
   expect tab.is_visible("(Priya & Sam)")
-  tab.click(css("#diary"))
+  tab.click(css("#open-list"))
   expect tab.count(css(".landed")) == 1 and tab.count(css("#wedding-1.landed")) == 1
 }
 
@@ -41,7 +41,7 @@ test "a lower landing goes in the album, but doesn't mark the wedding as landed"
 
   expect tab.is_visible("Album 1/6")
   expect tab.stored(:local, "logbook") == `{"landed":[],"endings":["grass"]}`
-  tab.click(css("#diary"))
+  tab.click(css("#open-list"))
   expect tab.is_visible("You've landed at 0 of 30.") and tab.count(css(".landed")) == 0
   tab.click("Close")
   tab.click("Next wedding")
@@ -82,7 +82,7 @@ test "an old save keeps everything, and each season counts its own landings" {
 
   if each(false, true) { tab.reload() }
   expect tab.is_visible("Album 2/6") and tab.attribute("Sound", "aria-pressed") == "false"
-  tab.click(css("#diary"))
+  tab.click(css("#open-list"))
   expect tab.texts(css("dialog h3")) == ["The first season", "The second season"]
   expect tab.texts(css("dialog section p"))
     == ["You've landed at 2 of 30.", "You've landed at 1 of 20."]
@@ -125,7 +125,7 @@ test "two tabs that fly at the same time keep both landings" {
   (first, second) = (open_tab("/?wedding=1"), open_tab("/?wedding=3"))
   land_by_hints([first, second])
   for tab in [first, second, open_tab("/")] {
-    tab.click(css("#diary"))
+    tab.click(css("#open-list"))
     expect tab.count(css(".landed")) == 2
     expect tab.count(css("#wedding-1.landed, #wedding-3.landed")) == 2
   }

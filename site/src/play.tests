@@ -80,7 +80,7 @@ fn take_step(tab: BrowserTab, edit model: Flight, step: Step) {
       if model.one_lower() is some(next) { model = next }
     }
     :choose(next) => {
-      tab.click(css("#diary"))
+      tab.click(css("#open-list"))
       tab.click(css("#wedding-{next.number()}"))
       _ = model.start(next)
     }

@@ -56,7 +56,7 @@ test "the premise is in the sky until a card is previewed or burned" {
 test "the second season's rules are stated, and read out, until a wedding's first burn" {
   tab = open_tab("/?wedding=30")
   expect tab.count(css(".new-rules")) == 0
-  tab.click(css("#diary"))
+  tab.click(css("#open-list"))
   tab.click(css("#wedding-{each(31, 50)}"))
   tab.hover("Burn 6")
   expect tab.texts(css("[aria-live] .new-rules p")) == [

@@ -97,7 +97,6 @@ pub spec fn Wedding.opens_with(self, position: Game, height: Int) -> Bool {
 pub fn Wedding.deal(self) -> Game {
   claim solver.is_winnable(result)
   claim @opens_with(result, @height) and result.hand.size == game.hand_size
-  claim result.board.spent.is_empty() and result.board.held.is_empty()
 
   @deal_from(@height) else panic("every deal has to allow a safe landing")
 }

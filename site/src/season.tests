@@ -34,7 +34,7 @@ fn refused_from(height: Int) -> List<Int> {
     .map(it => it.number())
 }
 
-// README.md lists these for the owner.
+// README.md has a table of these, which has to change if they do.
 test "51 of the 115 lower starts are refused, since no landing is certain from them" {
   starts = Wedding.all.flat_map(it => starts_of(it))
   expect Wedding.all.sum(it => it.height - 5) == 115 and starts.size == 50 + 115 - 51

@@ -11,7 +11,7 @@ import ./photo { Photo }
 import ./play
 import ./season { weddings_of }
 
-pub view Diary(on.close) {
+pub view WeddingList(on.close) {
   <Slate title="The weddings" on.close={on.close()}>
     <p>"Every one can be won, however well the photographer plays."</p>
     for which in Season.all { <SeasonList which={which} on.choose={on.close()}/> }
@@ -64,6 +64,8 @@ pub view Album(on.close) {
 }
 
 pub view Rules(on.close) {
+  live numbers = weddings_of(:second).map(it => it.number())
+
   <Slate title="How to play" on.close={on.close()}>
     <p>
       "You're nearly out of fuel, and the last lawn before the lake has a wedding on it. "
@@ -81,7 +83,9 @@ pub view Rules(on.close) {
     <p>
       "You need a height of {lawn.marquee_height} to clear the marquee, and {lawn.party_height} to clear the couple, the band or the cake. Point at a card, or tap it once, to see where it would take you and which moves it would hand over."
     </p>
-    <h3 class="lilac">"In the second season, weddings 31 to 50"</h3>
+    <h3 class="lilac">
+      "In the second season, weddings {@numbers[0]} to {@numbers[@numbers.size - 1]}"
+    </h3>
     <p>
       <span class="white">"The party runs."</span>
       " The couple, the band and the cake may pass each other."

@@ -6,7 +6,7 @@ with test_tabs
 test "choosing a wedding in the middle of a turn abandons that turn" {
   tab = open_tab("/")
   tab.click("Burn 2")
-  tab.click(css("#diary"))
+  tab.click(css("#open-list"))
   tab.click(css("#wedding-4"))
   wait(turn_and_coasting)
   expect status(tab) == "Space 1, height 6." and held(tab) == ""
@@ -18,13 +18,13 @@ test "the list starts a wedding at its own height, even the one that's being flo
   (width, height) = each((390, 844), (1280, 800))
   tab.resize(width, height)
   expect status(tab) == "Space 1, height 5."
-  tab.click(css("#diary"))
+  tab.click(css("#open-list"))
   tab.click(css("#wedding-47"))
   expect status(tab) == "Space 1, height 6."
     and tab.address() == "/?wedding=47"
     and began(tab) == ""
   fly(tab, [5])
-  tab.click(css("#diary"))
+  tab.click(css("#open-list"))
   tab.click(css("#wedding-1"))
   expect status(tab) == "Space 1, height 8."
 }
@@ -33,20 +33,20 @@ test "choosing the wedding that's being flown only closes the list, until the fl
   set_time_limit(120s)
   tab = open_tab("/?wedding=1&height=7")
   fly(tab, [5, 2])
-  tab.click(css("#diary"))
+  tab.click(css("#open-list"))
   if each(true, false) { tab.press("enter") } else { tab.click(css("#wedding-1")) }
   expect tab.count(css("dialog")) == 0 and status(tab).starts_with("Space 3, height 4.")
   expect tab.address() == "/?wedding=1&height=7"
   fly(tab, [4, 2, 3])
   expect status(tab) == "Empty grass. You win!" and place_of(tab, "#aftermath") == (6, 0)
-  tab.click(css("#diary"))
+  tab.click(css("#open-list"))
   tab.click(css("#wedding-1"))
   expect status(tab) == "Space 1, height 8." and tab.address() == "/?wedding=1"
 }
 
 test "the list says how hard each wedding is" {
   tab = open_tab("/")
-  tab.click(css("#diary"))
+  tab.click(css("#open-list"))
   runs = [("gentle", 5), ("tricky", 10), ("fiendish", 15), ("tricky", 3), ("fiendish", 17)]
   expect tab.texts(css(".weddings small"))
     == runs.flat_map(((word, count)) => List.filled(count, Text(word)))
@@ -56,7 +56,7 @@ test "once every card is undone, choosing the current wedding starts it at its o
   tab = open_tab("/?wedding=1&height=7")
   fly(tab, [5])
   tab.click("Undo")
-  tab.click(css("#diary"))
+  tab.click(css("#open-list"))
   tab.click(css("#wedding-1"))
   expect status(tab) == "Space 1, height 8." and tab.address() == "/?wedding=1"
 }
