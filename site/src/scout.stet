@@ -1,25 +1,16 @@
-// Looks for deals that are worth playing. Good ones are too rare to find while someone waits, so
-// the page doesn't import this file. The first season's rows were adapted from what this prints:
+// Looks for first-season deals that are worth playing. Good ones are too rare to find while someone
+// waits, so the page doesn't import this file. Weddings 1 to 30 were adapted from what this prints:
 //
 //     stet eval --for 10m site/src/scout.stet 'search(each(1..=60), 5000).map(as_row)'
+//
+// The second season didn't come from here. The owner gave weddings 31 and 32, and the rest were
+// picked from a search of every deal, which wasn't kept. season.tests says what they must be like.
 import random { Rng }
-import rules/balloon { Balloon, Card, biggest_card, highest_start, lake, last_space, sink }
+import rules/balloon { Balloon, highest_start, last_space, sink }
 import rules/game { Board, Game, deck, hand_size }
 import rules/lawn { Lawn }
-import rules/photographer
 import rules/solver
-
-// What a deal's safe lines of play are like. The odds are those of picking a safe card blindly on
-// every turn, and the moves are the photographer's.
-pub data Survey {
-  odds: F64,
-  first_landing: Int,
-  fewest_moves: Int,
-  can_skim_cake: Bool,
-
-  // The cards that are a trap on some turn.
-  traps: Set<Card> = Set(),
-}
+import ./survey { Survey, survey }
 
 pub fn search(seed: Int, tries: Int) -> List<Game> {
   var rng = random.new(seed), found = List<Game>()
@@ -55,51 +46,4 @@ fn is_worth_playing(deal: Game) -> Bool {
 
   found = survey(deal)
   max(5, marquee + 1) <= found.first_landing <= hand_size + 1 and found.fewest_moves >= 2
-}
-
-// Follows every line of safe cards, against the page's own photographer.
-pub fn survey(position: Game) -> Survey {
-  if position.board.ending() is not none {
-    first_landing = position.board.balloon.space
-    return Survey { odds: 1.0, first_landing, fewest_moves: 0, can_skim_cake: false }
-  }
-
-  if position.hand.is_empty() { return survey_reply(position) }
-
-  var total = Survey {
-    odds: 0.0,
-    first_landing: lake,
-    fewest_moves: hand_size,
-    can_skim_cake: false,
-  }
-
-  for card in 1..=biggest_card {
-    if is_trap(position, card) { _ = total.traps.add(card) }
-    if not solver.is_safe(position, card) { continue }
-    rest = survey_reply(position.after_burn(card))
-    total.odds += rest.odds * F64(position.hand.count(it => it == card)) / F64(position.hand.size)
-    total.first_landing = min(total.first_landing, rest.first_landing)
-    total.fewest_moves = min(total.fewest_moves, rest.fewest_moves)
-    if rest.can_skim_cake { total.can_skim_cake = true }
-    for trap in rest.traps { _ = total.traps.add(trap) }
-  }
-
-  total
-}
-
-fn survey_reply(position: Game) -> Survey {
-  reply = photographer.choose(position.board)
-  next = position.after_reply(reply)
-  var found = survey(next)
-  if reply is not none { found.fewest_moves += 1 }
-  if next.board.lawn.near_miss(next.board.balloon) == :cake { found.can_skim_cake = true }
-  found
-}
-
-// Whether this is a big burn that's unsafe only because of the move that it hands over.
-pub fn is_trap(position: Game, card: Card) -> Bool {
-  if card < 5 or not position.hand.has(card) or solver.is_safe(position, card) { return false }
-  lit = position.after_burn(card)
-  solver.can_land(lit.after_reply(none))
-    and lit.board.moves().all(move => move.card == card or solver.can_land(lit.after_reply(move)))
 }

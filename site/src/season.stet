@@ -1,4 +1,4 @@
-// Each season's weddings, from the gentlest to the hardest, as scout.stet measures them.
+// Each season's weddings, from the gentlest to the hardest, as survey.stet measures them.
 import rules/balloon { Balloon, Card }
 import rules/game { Board, Game, Season }
 import rules/lawn { Lawn, Space }
@@ -39,7 +39,7 @@ pub table Wedding | names: Str | height: Int | marquee: Space | couple: Space | 
   nina   | "Nina & Gus"    | 5 | 4 | 10 | 3  | 7  | [1, 1, 2, 2, 5, 6, 6]
   flora  | "Flora & Kit"   | 5 | 4 | 3  | 9  | 5  | [1, 3, 3, 4, 4, 6, 6]
 
-  // The second season. Its tests say what these deals have to be like.
+  // The second season. scout.stet says where each season's deals came from.
   vera   | "Vera & Sol"    | 5 | 5 | 3  | 7  | 9  | [2, 2, 4, 4, 5, 6, 6]
   asha   | "Asha & Will"   | 7 | 5 | 8  | 9  | 3  | [2, 2, 3, 5, 5, 6, 6]
   poppy  | "Poppy & Ivan"  | 6 | 3 | 7  | 2  | 6  | [1, 1, 4, 5, 5, 6, 6]

@@ -4,7 +4,7 @@ import rules/game { Move, deck }
 import rules/photographer
 import ./flight { Flight }
 import ./helpers { every_moment, starts_of }
-import ./scout
+import ./survey { is_trap, survey }
 
 test "every wedding is dealt seven cards of the deck, and allows a safe landing" {
   dealt = each(Wedding.all).deal()
@@ -59,14 +59,14 @@ test "the second season's hands all differ, and its marquee stands twice on each
 
 test "each deal of the second season has a trap, and no early landing by safe cards" {
   wedding = each(weddings_of(:second))
-  found = scout.survey(wedding.deal())
+  found = survey(wedding.deal())
   expect not found.traps.is_empty()
   expect found.first_landing >= 6 and found.first_landing > wedding.marquee
 }
 
 test "the second season has five traps on a 6 and ten landings before 10, and gets no easier" {
   set_time_limit(120s)
-  surveys = weddings_of(:second).map(it => scout.survey(it.deal()))
+  surveys = weddings_of(:second).map(it => survey(it.deal()))
   expect surveys.count(it => it.traps.has(6)) >= 5
   expect surveys.count(it => it.first_landing < 10) >= 10
   for i in 1..surveys.size { expect surveys[i].odds <= surveys[i - 1].odds + rounding }
@@ -80,7 +80,7 @@ test "wedding 31's trap is the 5 on its first turn, when only the 6 is safe" {
   expect dealt.board.balloon.height == 5 and dealt.hand == [2, 2, 4, 4, 5, 6, 6]
   expect dealt.board.lawn == Lawn { marquee: 5, couple: 3, band: 7, cake: 9 }
   expect dealt.hand.filter(it => solver.is_safe(dealt, it)) == [6, 6]
-  expect scout.is_trap(dealt, 5)
+  expect is_trap(dealt, 5)
 }
 
 test "wedding 32's trap is the 6 on its sixth turn" {
@@ -96,7 +96,7 @@ test "wedding 32's trap is the 6 on its sixth turn" {
   expect position.board.lawn == Lawn { marquee: 5, couple: 8, band: 6, cake: 3 }
   expect position.board.held == [2, 2] and position.board.balloon.landing() == 8
   expect position.board.after_move(Move { piece: :band, card: 2 }) is none
-  expect solver.safe_card(position) == 5 and scout.is_trap(position, 6)
+  expect solver.safe_card(position) == 5 and is_trap(position, 6)
 
   trapped = position.after_burn(6).board
   expect trapped.held == [2, 6] and trapped.balloon.landing() == 9
