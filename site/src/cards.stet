@@ -56,7 +56,7 @@ pub view Opponent() {
   live would_drop = play.previewed is not none and play.board.next_drop() is not none
 
   <section class="opponent" aria-label="The photographer">
-    <p class="patter">"“{words.patter(play.board, play.ending, play.last_move)}”"</p>
+    <p class="patter">"“{words.patter(play.board, play.ending, play.last_walk)}”"</p>
     <div class="cards" role="group" aria-label="The photographer's cards">
       if play.board.season == :second and not play.board.held.is_empty() {
         <small class="order">"Oldest first"</small>

@@ -1,8 +1,8 @@
 // One flight, a phase at a time. Only this file can change a Flight, so its claims hold
 // after every event on the page, even in the middle of a turn.
 import rules/balloon { Card, lake }
-import rules/game { Board, Game }
-import rules/lawn { Ending, Piece, Space, party_height }
+import rules/game { Board, Game, Walk }
+import rules/lawn { Ending, Piece, party_height }
 import rules/photographer
 import rules/solver
 import ./season { Wedding }
@@ -139,6 +139,14 @@ pub fn Flight.is_ducking(self, piece: Piece) -> Bool {
   to == balloon.space or @phase == :replying and from < balloon.space < to
 }
 
+// How things stood as a turn began, or how they stand now if it hasn't begun. Turns count from 0.
+pub fn Flight.at(self, turn: Int) -> Game { @earlier.get(turn) else @position }
+
+// Who the photographer moved on a turn, if anyone has been.
+pub fn Flight.walk_on(self, turn: Int) -> Walk? {
+  game.walk_between(@at(turn).board.lawn, @at(turn + 1).board.lawn)
+}
+
 pub fn Flight.is_choosing(self) -> Bool { @phase == :resting and @position.board.ending() is none }
 
 pub fn Flight.can_burn(self, card: Card) -> Bool { @is_choosing() and @position.hand.has(card) }
@@ -258,14 +266,12 @@ pub fn Flight.blamed_turn(self) -> Int? {
   turn = solver.last_sure_turn(@earlier) else panic("the deal could be won")
 
   spec before = @earlier[turn]
-  spec next = @earlier.get(turn + 1) else @position
+  spec next = @at(turn + 1)
   prove not solver.is_winnable(next)
   prove follows(next, before, :resting)
   prove not before.hand.is_empty() by { coasting_is_blameless(next, before) }
   turn
 }
-
-pub data Walk { piece: Piece, from: Space, to: Space }
 
 // What the photographer did on this turn, if that was to spend the number that was just burned.
 pub fn Flight.comeback(self, turn: Int) -> Walk? {
@@ -285,15 +291,9 @@ pub fn Flight.comeback(self, turn: Int) -> Walk? {
   proof spent_cards_stay(self, turn + 1)
   proof the_lawn_shows_the_reply(next, @earlier[turn], card)
 
-  before = @earlier[turn].board.lawn
-  after = (@earlier.get(turn + 1) else @position).board.lawn
-  move = try game.move_between(before, after)
-  if move.card != @position.board.spent[turn] { return none }
-  Walk { piece: move.piece, from: before.space_of(move.piece), to: after.space_of(move.piece) }
+  walk = try @walk_on(turn)
+  if walk.card == @position.board.spent[turn] { walk } else { none }
 }
-
-// How things stood as a turn began, or how they stand now if it hasn't begun.
-spec fn Flight.at(self, turn: Int) -> Game { @earlier.get(turn) else @position }
 
 proof fn spent_cards_stay(flight: Flight, turn: Int) {
   require 0 <= turn <= flight.earlier.size
@@ -312,7 +312,9 @@ proof fn the_lawn_shows_the_reply(next: Game, before: Game, card: Card) {
   require not before.hand.is_empty() and next.board.spent.last() == card
 
   spec lit = before.after_burn(card).board
-  claim game.move_between(before.board.lawn, next.board.lawn) == photographer.choose(lit)
+  spec seen = game.walk_between(before.board.lawn, next.board.lawn)
+  claim seen?.piece == photographer.choose(lit)?.piece
+  claim seen?.card == photographer.choose(lit)?.card
   claim lit.lawn == before.board.lawn
   claim if photographer.choose(lit) is some(move) { lit.after_move(move)?.lawn == next.board.lawn }
 

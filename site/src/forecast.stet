@@ -90,11 +90,8 @@ data Threat { card: Int, from: Int, to: Int, label_x: Int = 0 }
 // Each arrow's number goes between two spaces, clear of the lawn's numbers. The shortest arrows
 // choose first, and take the free gap that's nearest their middle.
 fn threats(board: Board) -> List<Threat> {
-  var arrows = board.moves().filter_map(move => {
-    to = grid.x((try board.after_move(move)).lawn.space_of(move.piece))
-    Threat { card: move.card, from: grid.x(board.lawn.space_of(move.piece)), to }
-  })
-
+  var arrows =
+    board.walks().map(it => Threat { card: it.card, from: grid.x(it.from), to: grid.x(it.to) })
   var taken = List<Int>()
   for card in 1..=biggest_card {
     for edit arrow in arrows {

@@ -1,7 +1,7 @@
 // The flight that's on the screen, and the pace at which its turns play out.
 import router
 import rules/balloon { Card }
-import rules/game
+import rules/game { Walk }
 import rules/lawn { Piece }
 import rules/solver
 import ./flight { Flight, Phase }
@@ -31,12 +31,7 @@ pub live blamed_turn = @current.blamed_turn()
 pub live comeback = if @blamed_turn is some(turn) { @current.comeback(turn) } else { none }
 pub live is_choosing = @current.is_choosing()
 pub live one_lower = @current.one_lower()
-
-pub live last_move = if @earlier.last() is some(before) {
-  game.move_between(before.board.lawn, @board.lawn)
-} else {
-  none
-}
+pub live last_walk = if @earlier.is_empty() { none } else { walk_on(@earlier.size - 1) }
 
 pub live previewed = if @considered is some(card) and can_burn(card) { card } else { none }
 
@@ -116,6 +111,8 @@ pub fn put_back(card: Card) {
 
 pub fn can_burn(card: Card) -> Bool { @current.can_burn(card) }
 
+pub fn walk_on(turn: Int) -> Walk? { @current.walk_on(turn) }
+
 pub fn is_ducking(piece: Piece) -> Bool { @current.is_ducking(piece) }
 
 pub action burn(card: Card) {
@@ -127,7 +124,7 @@ pub action burn(card: Card) {
   @wants_hint = false
   sound.burner(card)
   while @phase != :resting {
-    if @phase == :replying and @last_move is some(move) { sound.footsteps(move.card) }
+    if @phase == :replying and @last_walk is some(walk) { sound.footsteps(walk.card) }
     await sleep(length_of(@phase))
     @current.advance()
   }

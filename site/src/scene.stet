@@ -1,5 +1,4 @@
 // The side-on picture of the flight.
-import rules/game
 import rules/lawn { Piece }
 import ./chalk/endings { Aftermath }
 import ./chalk/figures { Balloon, Ducking, Figure, Flame, Marquee }
@@ -76,14 +75,13 @@ view Picture() {
 // Nothing is ever quite rubbed out, so the whole flight can be read from the board.
 view Smudges() {
   for turn, before in play.earlier key turn {
-    (balloon, lawn) = (before.board.balloon, before.board.lawn)
-    after = play.earlier.get(turn + 1)?.board.lawn else play.board.lawn
+    balloon = before.board.balloon
     <At id="old-balloon-{turn}" space={balloon.space} height={balloon.height}>
       <g class="smudge"><Balloon/></g>
     </At>
-    if game.move_between(lawn, after) is some(move) {
-      <At id="old-piece-{turn}" space={lawn.space_of(move.piece)}>
-        <g class="smudge"><Figure piece={move.piece}/></g>
+    if play.walk_on(turn) is some(walk) {
+      <At id="old-piece-{turn}" space={walk.from}>
+        <g class="smudge"><Figure piece={walk.piece}/></g>
       </At>
     }
   }
@@ -93,7 +91,7 @@ view Smudges() {
 view Party() {
   for piece in Piece.all if not is_hit(play.board.lawn.space_of(piece)) {
     <At id={piece.name} class="glides" space={play.board.lawn.space_of(piece)}>
-      <g class.hurrying={play.phase == :replying and play.last_move?.piece == piece}>
+      <g class.hurrying={play.phase == :replying and play.last_walk?.piece == piece}>
         if play.is_ducking(piece) { <Ducking piece={piece}/> } else { <Figure piece={piece}/> }
       </g>
     </At>

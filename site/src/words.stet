@@ -1,6 +1,6 @@
 // What the page says about a flight.
 import rules/balloon { Card }
-import rules/game { Board, Crash, Game, Move }
+import rules/game { Board, Crash, Game, Walk }
 import rules/lawn { Ending }
 
 pub table headline(ending: Ending) -> Str {
@@ -54,11 +54,8 @@ pub fn preview(position: Game, card: Card) -> Text {
 
 // A preview's cross and arrows, for someone who can't see them. The board has the card burned.
 pub fn describe_preview(board: Board) -> Text {
-  moves = board.moves().filter_map(move => {
-    to = (try board.after_move(move)).lawn.space_of(move.piece)
-    " A {move.card} could move the {move.piece.name} from {board.lawn.space_of(move.piece)} to {to}."
-  })
-
+  moves = board.walks()
+    .map(it => " A {it.card} could move the {it.piece.name} from {it.from} to {it.to}.")
   warning: Text = if board.obstacle() is some(hit) { "With no more, {collision(hit)} " } else { "" }
   "{warning}The cross would be {place_of_cross(board)}.{moves.join("")}"
 }
@@ -109,11 +106,11 @@ fn place_of_cross(board: Board) -> Text {
 }
 
 // What the photographer calls out.
-pub fn patter(board: Board, ending: Ending?, last_move: Move?) -> Text {
+pub fn patter(board: Board, ending: Ending?, last_walk: Walk?) -> Text {
   if ending == :grass { return "You're not even in the shot!" }
   if ending == :lake { return "Lovely! Could you do that again?" }
   if ending is not none { return "Hold it… Perfect!" }
-  if last_move is some(move) { return order(move) }
+  if last_walk is some(walk) { return order(walk) }
   if board.spent.is_empty() { return "A balloon! Oh, I must have it in the picture." }
   [
     "Nobody move. Not yet…",
@@ -122,9 +119,9 @@ pub fn patter(board: Board, ending: Ending?, last_move: Move?) -> Text {
   ][board.spent.size % 3]
 }
 
-fn order(move: Move) -> Text {
-  spaces = move.card.with_noun("space", "spaces")
-  match move.piece {
+fn order(walk: Walk) -> Text {
+  spaces = walk.card.with_noun("space", "spaces")
+  match walk.piece {
     :couple => "Happy couple! {spaces} this way, please."
     :band => "Band! March {spaces}, and keep playing."
     :cake => "Wheel the cake {spaces}. Gently!"

@@ -2,7 +2,7 @@
 pub module
 
 import ./balloon { Balloon, Card, Place, biggest_card, lake }
-import ./lawn { Ending, Lawn, Piece }
+import ./lawn { Ending, Lawn, Piece, Space }
 
 // A hand is dealt from these. The photographer knows the deck, but not which cards were dealt.
 pub const deck: List<Card> = [1, 1, 2, 2, 3, 3, 4, 4, 5, 5, 6, 6]
@@ -232,14 +232,26 @@ pub fn Game.after_reply(self, reply: Move?) -> Game {
   Game { board: (moved else @board).after_drift(), hand: @hand }
 }
 
-// The move that made one lawn into the other, if they differ.
-pub fn move_between(before: Lawn, after: Lawn) -> Move? {
+// A move as it's seen on the lawn: who went from where to where, and the card that it took.
+pub data Walk { piece: Piece, card: Card, from: Space, to: Space }
+
+// The walk that made one lawn into the other, if they differ.
+pub fn walk_between(before: Lawn, after: Lawn) -> Walk? {
   piece = try Piece.all.first_where(it => before.space_of(it) != after.space_of(it))
-  Move { piece, card: (after.space_of(piece) - before.space_of(piece)).abs() }
+  (from, to) = (before.space_of(piece), after.space_of(piece))
+  Walk { piece, card: (to - from).abs(), from, to }
 }
 
-// The smudges and the photographer's patter learn of a move only from the lawn.
+// Where each of the photographer's possible moves would go.
+pub fn Board.walks(self) -> List<Walk> {
+  @moves().filter_map(move => walk_between(@lawn, (try @after_move(move)).lawn))
+}
+
+// The arrows, the smudges, the patter and the blame all learn of a move only from the lawn.
 pub proof fn a_move_can_be_read_from_the_lawn(board: Board, move: Move) {
-  claim move_between(board.lawn, board.lawn) is none
-  claim if board.after_move(move) is some(next) { move_between(board.lawn, next.lawn) == move }
+  claim walk_between(board.lawn, board.lawn) is none
+  claim if board.after_move(move) is some(next) {
+    (from, to) = (board.lawn.space_of(move.piece), next.lawn.space_of(move.piece))
+    walk_between(board.lawn, next.lawn) == Walk { piece: move.piece, card: move.card, from, to }
+  }
 }

@@ -23,6 +23,13 @@ test "the photographer's moves are those that the held cards allow" {
     == [Move { piece: :couple, card: 2 }, Move { piece: :cake, card: 2 }]
 }
 
+test "each move's walk says where it begins and ends" {
+  expect start().after_burn(2).board.walks() == [
+    Walk { piece: :couple, card: 2, from: 2, to: 4 },
+    Walk { piece: :cake, card: 2, from: 8, to: 6 },
+  ]
+}
+
 test "a move leaves the photographer's other cards as they were" {
   board = start().after_burn(3).after_burn(2).after_burn(3).board
   expect board.after_move(Move { piece: :cake, card: 3 })?.held == [2, 3]
