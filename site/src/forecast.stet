@@ -2,34 +2,28 @@
 import rules/balloon { Lift, biggest_card }
 import rules/game { Board }
 import rules/lawn { Ending }
+import rules/outlook { Outlook }
 import ./chalk/figures { Flame }
 import ./chalk/grid { At }
 
-pub view Forecast(board: Board) {
-  live path = board.balloon.path()
-  live landing = board.balloon.landing()
-  live obstacle = board.obstacle()
-  live points = ([board.balloon] + @path).map(it => "{grid.x(it.space)},{grid.y(it.height)}")
+pub view Forecast(outlook: Outlook) {
+  live balloon = outlook.board.balloon
+  live places = [(@balloon.space, @balloon.height)] + outlook.steps.map(it => (it.space, it.height))
+  live points = @places.map(((space, height)) => "{grid.x(space)},{grid.y(height)}")
 
   <polyline class="path" stroke-dasharray="9 10" points={@points.join(" ")}/>
-  for step in @path if step.space < @landing key step.space {
-    <At
-      class="step"
-      class.red={board.lawn.ending(step) is not none}
-      space={step.space}
-      height={step.height}
-    >
+  for step in outlook.steps if step.space < outlook.cross() {
+    <At class="step" class.red={step.touches is not none} space={step.space} height={step.height}>
       <circle class="blank" r="0.75em"/>
       <text y="0.35em">"{step.height}"</text>
     </At>
-    if @obstacle is some(hit) and hit.space == step.space {
-      <Obstacle thing={hit.into} space={step.space} height={step.height}/>
+    if outlook.obstacle() is some(hit) and hit.space == step.space {
+      <Obstacle thing={hit.ending} space={step.space} height={step.height}/>
     }
   }
-  <Cross space={@landing} below={board.under_cross()} is_safe={board.is_cross_safe()}/>
-  for lift in board.balloon.lifts() {
-    turns = lift.space - board.balloon.space
-    <Heat lift={lift} turns={turns} is_late={turns == 2 and board.is_last_turn()}/>
+  <Cross space={outlook.cross()} below={outlook.under_cross()} is_safe={outlook.is_cross_safe()}/>
+  for lift in @balloon.lifts() {
+    <Heat lift={lift} turns={lift.space - @balloon.space} is_late={outlook.is_too_late(lift)}/>
   }
 }
 

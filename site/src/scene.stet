@@ -1,5 +1,6 @@
 // The side-on picture of the flight.
 import rules/lawn { Piece }
+import rules/outlook { Outlook }
 import ./chalk/endings { Aftermath }
 import ./chalk/figures { Balloon, Ducking, Figure, Flame, Marquee }
 import ./chalk/grid { At }
@@ -62,7 +63,7 @@ view Picture() {
     <Rulers/>
     <Smudges/>
     <Party/>
-    if play.ending is none { <Forecast board={play.outlook}/> }
+    if play.ending is none { <Forecast outlook={Outlook(play.outlook)}/> }
     if play.previewed is not none { <Threats board={play.outlook}/> }
     if play.ending is some(ending) {
       <At id="aftermath" space={play.board.balloon.space}><Aftermath ending={ending}/></At>

@@ -1,7 +1,8 @@
 // What the page says about a flight.
 import rules/balloon { Card }
-import rules/game { Board, Crash, Game, Walk }
+import rules/game { Board, Game, Walk }
 import rules/lawn { Ending }
+import rules/outlook { Outlook, Stop }
 
 pub table headline(ending: Ending) -> Str {
   :grass   => "Empty grass. You win!"
@@ -25,16 +26,17 @@ pub fn status(board: Board, ending: Ending?) -> Text {
 // What would come of burning a card.
 pub fn preview(position: Game, card: Card) -> Text {
   board = position.after_burn(card).board
-  lifted = board.balloon.after_drift().after_drift()
-  effect = if board.is_last_turn() {
+  outlook = Outlook(board)
+  lift = board.balloon.lifts().last() else panic("a burned card has heat")
+  effect = if outlook.is_too_late(lift) {
     "too late to lift you"
   } else {
-    "height {lifted.height} at space {lifted.space}"
+    "height {lift.height} at space {lift.space}"
   }
 
-  warning: Text = match board.crash_ahead() {
-    some(crash) if crash.into == :lake => " You'd land in the lake."
-    some(crash) => " You'd hit the {crash.into.name} on {crash.space}."
+  warning: Text = match outlook.crash_ahead() {
+    some(crash) if crash.ending == :lake => " You'd land in the lake."
+    some(crash) => " You'd hit the {crash.ending.name} on {crash.space}."
     none => ""
   }
 
@@ -56,8 +58,14 @@ pub fn preview(position: Game, card: Card) -> Text {
 pub fn describe_preview(board: Board) -> Text {
   moves = board.walks()
     .map(it => " A {it.card} could move the {it.piece.name} from {it.from} to {it.to}.")
-  warning: Text = if board.obstacle() is some(hit) { "With no more, {collision(hit)} " } else { "" }
-  "{warning}The cross would be {place_of_cross(board)}.{moves.join("")}"
+  outlook = Outlook(board)
+  warning: Text = if outlook.obstacle() is some(hit) {
+    "With no more, {collision(hit)} "
+  } else {
+    ""
+  }
+
+  "{warning}The cross would be {place_of_cross(outlook)}.{moves.join("")}"
 }
 
 pub fn advice(safe_card: Card?) -> Text {
@@ -73,35 +81,39 @@ pub fn describe(board: Board, ending: Ending?, lit: Board? = none) -> Text {
   lawn = board.lawn
   now = "{status(board, ending)} The marquee is on {lawn.marquee}, the couple on {lawn.couple}, "
     + "the band on {lawn.band} and the cake on {lawn.cake}."
-  if ending is none { "{now} {heat(board)} {forecast(board, lit)}" } else { now }
+  if ending is not none { return now }
+  outlook = Outlook(board)
+  "{now} {heat(outlook)} {forecast(outlook, lit.map(it => Outlook(it)))}"
 }
 
-fn heat(board: Board) -> Text {
-  balloon = board.balloon
-  is_late = balloon.heat_in_two_turns > 0 and board.is_last_turn()
+fn heat(outlook: Outlook) -> Text {
+  balloon = outlook.board.balloon
+  is_late = balloon.lifts().any(it => outlook.is_too_late(it))
   due = if is_late { "too late" } else { "the turn after" }
   "Heat on its way: {balloon.heat_next_turn} next turn, and {balloon.heat_in_two_turns} {due}."
 }
 
 // A warning that a preview has put in the picture takes the place of the usual forecast.
-fn forecast(board: Board, lit: Board?) -> Text {
-  if lit is some(shown) and shown.obstacle() is some(hit) and shown.spent.last() is some(card) {
+fn forecast(outlook: Outlook, lit: Outlook?) -> Text {
+  if lit is some(shown)
+      and shown.obstacle() is some(hit)
+      and shown.board.spent.last() is some(card) {
     return "With the {card} and no more, {collision(hit)} The cross would be {place_of_cross(shown)}."
   }
 
-  match board.obstacle() {
-    some(hit) => "With no more, {collision(hit)} The cross is {place_of_cross(board)}."
-    none => "With no more, you would land {place_of_cross(board)}."
+  match outlook.obstacle() {
+    some(hit) => "With no more, {collision(hit)} The cross is {place_of_cross(outlook)}."
+    none => "With no more, you would land {place_of_cross(outlook)}."
   }
 }
 
-fn collision(hit: Crash) -> Text { "you would hit the {hit.into.name} on {hit.space}." }
+fn collision(hit: Stop) -> Text { "you would hit the {hit.ending.name} on {hit.space}." }
 
-fn place_of_cross(board: Board) -> Text {
-  match board.under_cross() {
-    :grass => "on {board.balloon.landing()}"
+fn place_of_cross(outlook: Outlook) -> Text {
+  match outlook.under_cross() {
+    :grass => "on {outlook.cross()}"
     :lake => "in the lake"
-    below => "on the {below.name}, on {board.balloon.landing()}"
+    below => "on the {below.name}, on {outlook.cross()}"
   }
 }
 

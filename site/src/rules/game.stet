@@ -1,7 +1,7 @@
 // The duel: who holds which cards, and the three steps of a turn.
 pub module
 
-import ./balloon { Balloon, Card, Place, biggest_card, lake }
+import ./balloon { Balloon, Card, biggest_card }
 import ./lawn { Ending, Lawn, Piece, Space }
 
 // A hand is dealt from these. The photographer knows the deck, but not which cards were dealt.
@@ -117,81 +117,6 @@ pub fn Board.after_drift(self) -> Board {
   claim result.lawn == @lawn and result.spent == @spent and result.held == @held
 
   Board { ..copy self, balloon: @balloon.after_drift() }
-}
-
-// Whether this turn's drift will end the flight as the lawn stands, so that this turn's card is too
-// late to lift it. The photographer never clears the way.
-pub fn Board.is_last_turn(self) -> Bool { @after_drift().ending() is not none }
-
-// What the cross is on, as the lawn stands.
-pub fn Board.under_cross(self) -> Ending {
-  spec cross = @balloon.landing()
-  spec taken = [@lawn.marquee, @lawn.couple, @lawn.band, @lawn.cake]
-  claim (result == :grass) == (cross != lake and every space in taken { space != cross })
-
-  @lawn.ending(Balloon { space: @balloon.landing(), height: 0 })
-    else panic("the ground ends a flight")
-}
-
-// Where the flight would end if nothing more were burned and nobody moved. Whoever is under the
-// basket as it leaves isn't hit.
-spec fn last_stop(lawn: Lawn, balloon: Balloon) -> Balloon {
-  decreases lake - balloon.space
-
-  next = balloon.after_drift()
-  if lawn.ending(next) is none { last_stop(lawn, next) } else { next }
-}
-
-// Whether the cross may be shown as a safe landing.
-pub fn Board.is_cross_safe(self) -> Bool {
-  spec stop = last_stop(@lawn, @balloon)
-  claim if not @balloon.is_down() {
-    result == (@lawn.ending(stop) == :grass) and (not result or stop.space == @balloon.landing())
-  }
-
-  @under_cross() == :grass and @obstacle() is none
-}
-
-pub data Crash { into: Ending, space: Place }
-
-// The first thing that the balloon would hit before the cross, as the lawn stands.
-pub fn Board.obstacle(self) -> Crash? {
-  spec stop = last_stop(@lawn, @balloon)
-  claim if not @balloon.is_down() {
-    match result {
-      some(crash) => crash.into == @lawn.ending(stop)
-        and crash.into is not :grass | :lake
-        and crash.space == stop.space
-        and crash.space < @balloon.landing()
-      none => stop.is_down() and stop.space == @balloon.landing()
-    }
-  }
-
-  var step = @balloon.after_drift()
-  while not step.is_down() {
-    invariant stop == if @lawn.ending(step) is none { last_stop(@lawn, step) } else { step }
-    invariant @balloon.is_down() or step.landing() == @balloon.landing()
-
-    if @lawn.ending(step) is some(into) { return Crash { into, space: step.space } }
-    step = step.after_drift()
-  }
-
-  none
-}
-
-// The crash that the next two drifts would end in as the lawn stands. Once this turn's card is
-// burned, no later one can change those drifts.
-pub fn Board.crash_ahead(self) -> Crash? {
-  spec first = @balloon.after_drift()
-  spec stop = if @lawn.ending(first) is none { first.after_drift() } else { first }
-  claim (result is none) == (@lawn.ending(stop) is none | some(:grass))
-  claim if result is some(crash) {
-    crash.into == @lawn.ending(stop) and crash.space == stop.space
-  }
-
-  last = if @is_last_turn() { @after_drift() } else { @after_drift().after_drift() }
-  into = try last.ending()
-  if into == :grass { none } else { Crash { into, space: last.balloon.space } }
 }
 
 // The moves that the photographer could make now.

@@ -39,9 +39,9 @@ spec fn crashes(board: Board, reply: Move?) -> Bool {
   moved.lawn.ending(board.balloon.after_drift()) is some(ending) and ending != :grass
 }
 
-// Heat that's called too late never arrives after all.
+// Heat is called too late when the next drift would end the flight, and it never arrives after all.
 pub proof fn a_last_turn_ends_the_flight(position: Game) {
-  require position.board.is_last_turn()
+  require position.board.after_drift().ending() is not none
   claim position.after_reply(choose(position.board)).board.ending() is not none
 
   prove crashes(position.board, none) or position.board.balloon.after_drift().is_down()
