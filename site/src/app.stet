@@ -62,8 +62,8 @@ view Heading() {
 }
 
 view Ledge() {
-  live message = match play.previewed {
-    some(card) => words.preview(play.position, card)
+  live message = match play.preview {
+    some(preview) => words.preview(preview)
     none if play.wants_hint => words.advice(play.hint)
     none => words.status(play.board, play.ending)
   }
@@ -71,7 +71,7 @@ view Ledge() {
   <div class="ledge">
     <p role="status"><span>{@message}</span></p>
     <div id="unseen" class="sr-only" aria-live="polite">
-      if play.previewed is not none { {words.describe_preview(play.outlook)} }
+      if play.preview is some(preview) { {words.describe_preview(preview.outlook, preview.walks)} }
     </div>
     <div class="row">
       <button

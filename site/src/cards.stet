@@ -21,6 +21,7 @@ pub view Hand() {
 // under the pointer, and the focus stays where it was.
 view Pile(card: Card) {
   live left = play.position.hand.count(it => it == card)
+  live is_previewed = play.preview?.card == card
 
   // If the pointer can't hover, its first tap previews the card and its second burns it.
   var is_first_tap = false
@@ -28,7 +29,7 @@ view Pile(card: Card) {
   <button
     class="plain burner"
     class.pair={@left == 2}
-    class.raised={play.previewed == card}
+    class.raised={@is_previewed}
     class.hinted={play.hint == card}
     class.gone={@left == 0}
     aria-label="Burn {card}"
@@ -38,14 +39,14 @@ view Pile(card: Card) {
     on.pointerleave={if can_hover(event) { play.put_back(card) }}
     on.focus={play.consider(card)}
     on.blur={play.put_back(card)}
-    on.pointerdown={@is_first_tap = not can_hover(event) and play.previewed != card}
+    on.pointerdown={@is_first_tap = not can_hover(event) and not @is_previewed}
     on.click={
       if @is_first_tap and event.click_count > 0 { play.consider(card) } else { play.burn(card) }
     }
   >
     <b>"{card}"</b>
     <svg class="chalk" viewBox="-20 -42 40 46" aria-hidden="true"><Flame/></svg>
-    if @is_first_tap and play.previewed == card { <span class="again">"tap again"</span> }
+    if @is_first_tap and @is_previewed { <span class="again">"tap again"</span> }
   </button>
 }
 
@@ -53,7 +54,7 @@ view Pile(card: Card) {
 fn can_hover(pointer: PointerEvent) -> Bool { not pointer.touch and not pointer.pen }
 
 pub view Opponent() {
-  live would_drop = play.previewed is not none and play.board.next_drop() is not none
+  live would_drop = play.preview?.dropped is not none
 
   <section class="opponent" aria-label="The photographer">
     <p class="patter">"“{words.patter(play.board, play.ending, play.last_walk)}”"</p>

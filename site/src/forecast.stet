@@ -1,6 +1,6 @@
 // What's chalked in ahead of the balloon: its path, the heat on its way, and its landing.
 import rules/balloon { Lift, biggest_card }
-import rules/game { Board }
+import rules/game { Walk }
 import rules/lawn { Ending }
 import rules/outlook { Outlook }
 import ./chalk/figures { Flame }
@@ -73,8 +73,8 @@ view Heat(lift: Lift, turns: Int, is_late: Bool) {
 }
 
 // An arrow for each move that the photographer could make, marked with the card that it takes.
-pub view Threats(board: Board) {
-  for threat in threats(board) key (threat.from, threat.to) {
+pub view Threats(walks: [Walk]) {
+  for threat in threats(walks) key (threat.from, threat.to) {
     <Arrow from={threat.from} to={threat.to} label={threat.card} label_x={threat.label_x}/>
   }
 }
@@ -83,9 +83,8 @@ data Threat { card: Int, from: Int, to: Int, label_x: Int = 0 }
 
 // Each arrow's number goes between two spaces, clear of the lawn's numbers. The shortest arrows
 // choose first, and take the free gap that's nearest their middle.
-fn threats(board: Board) -> List<Threat> {
-  var arrows =
-    board.walks().map(it => Threat { card: it.card, from: grid.x(it.from), to: grid.x(it.to) })
+fn threats(walks: [Walk]) -> List<Threat> {
+  var arrows = walks.map(it => Threat { card: it.card, from: grid.x(it.from), to: grid.x(it.to) })
   var taken = List<Int>()
   for card in 1..=biggest_card {
     for edit arrow in arrows {

@@ -119,7 +119,7 @@ test "no arrow's number overlaps another, or the lawn's, in any preview" {
   set_time_limit(120s)
   for moment in every_moment(each(starts_of(each(Wedding.all))))
       .filter(it => it.phase == :burning) {
-    places = threats(moment.position.board).map(it => it.label_x).sorted()
+    places = threats(moment.position.board.walks()).map(it => it.label_x).sorted()
     for i in 1..places.size { expect places[i] - places[i - 1] >= 50 }
     expect places.all(it => 42 <= it % 100 <= 58)
   }

@@ -6,6 +6,7 @@ import rules/lawn { Piece }
 import rules/solver
 import ./flight { Flight, Phase }
 import ./logbook
+import ./preview { Preview }
 import ./season { Wedding, lowest_start }
 import ./sound
 
@@ -33,10 +34,11 @@ pub live is_choosing = @current.is_choosing()
 pub live one_lower = @current.one_lower()
 pub live last_walk = if @earlier.is_empty() { none } else { walk_on(@earlier.size - 1) }
 
-pub live previewed = if @considered is some(card) and can_burn(card) { card } else { none }
-
-// The board as it would be with the previewed card burned.
-pub live outlook = if @previewed is some(card) { @position.after_burn(card).board } else { @board }
+pub live preview = if @considered is some(card) and can_burn(card) {
+  Preview(@position, card)
+} else {
+  none
+}
 
 pub live hint = if @wants_hint and @is_choosing { solver.safe_card(@position) } else { none }
 

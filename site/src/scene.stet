@@ -13,7 +13,7 @@ import ./words
 pub view Scene() {
   <div class="stage">
     <Picture/>
-    if play.earlier.is_empty() and play.previewed is none and play.board.season == :first {
+    if play.earlier.is_empty() and play.preview is none and play.board.season == :first {
       <p class="premise">
         "Nearly out of fuel, and the last lawn has a wedding on it."
         <span class="green">"Touch empty grass to win."</span>
@@ -51,20 +51,20 @@ view NewRules() {
 }
 
 view Picture() {
-  live lit = if play.previewed is none { none } else { some(play.outlook) }
-
   <svg
     class="chalk scene"
     viewBox="0 {grid.top} {grid.width} {grid.depth}"
     role="img"
-    aria-label={words.describe(play.board, play.ending, lit: @lit)}
+    aria-label={words.describe(play.board, play.ending, preview: play.preview)}
   >
     <Scenery/>
     <Rulers/>
     <Smudges/>
     <Party/>
-    if play.ending is none { <Forecast outlook={Outlook(play.outlook)}/> }
-    if play.previewed is not none { <Threats board={play.outlook}/> }
+    if play.ending is none {
+      <Forecast outlook={play.preview?.outlook else Outlook(play.board)}/>
+    }
+    if play.preview is some(preview) { <Threats walks={preview.walks}/> }
     if play.ending is some(ending) {
       <At id="aftermath" space={play.board.balloon.space}><Aftermath ending={ending}/></At>
     } else {

@@ -1,8 +1,9 @@
 // What the page says about a flight.
 import rules/balloon { Card }
-import rules/game { Board, Game, Walk }
+import rules/game { Board, Walk }
 import rules/lawn { Ending }
 import rules/outlook { Outlook, Stop }
+import ./preview { Preview }
 
 pub table headline(ending: Ending) -> Str {
   :grass   => "Empty grass. You win!"
@@ -24,41 +25,31 @@ pub fn status(board: Board, ending: Ending?) -> Text {
 }
 
 // What would come of burning a card.
-pub fn preview(position: Game, card: Card) -> Text {
-  board = position.after_burn(card).board
-  outlook = Outlook(board)
-  lift = board.balloon.lifts().last() else panic("a burned card has heat")
-  effect = if outlook.is_too_late(lift) {
+pub fn preview(shown: Preview) -> Text {
+  effect = if shown.outlook.is_too_late(shown.lift) {
     "too late to lift you"
   } else {
-    "height {lift.height} at space {lift.space}"
+    "height {shown.lift.height} at space {shown.lift.space}"
   }
 
-  warning: Text = match outlook.crash_ahead() {
+  warning: Text = match shown.outlook.crash_ahead() {
     some(crash) if crash.ending == :lake => " You'd land in the lake."
     some(crash) => " You'd hit the {crash.ending.name} on {crash.space}."
     none => ""
   }
 
-  replies = match board.moves().size {
+  replies = match shown.walks.size {
     0 => "no move this turn"
     count => count.with_noun("possible move", "possible moves")
   }
 
-  drop: Text = if position.board.next_drop() is some(oldest) {
-    "drops the {oldest} and "
-  } else {
-    ""
-  }
-
-  "Burn {card}: {effect}.{warning} The photographer {drop}gets {replies}."
+  drop: Text = if shown.dropped is some(oldest) { "drops the {oldest} and " } else { "" }
+  "Burn {shown.card}: {effect}.{warning} The photographer {drop}gets {replies}."
 }
 
-// A preview's cross and arrows, for someone who can't see them. The board has the card burned.
-pub fn describe_preview(board: Board) -> Text {
-  moves = board.walks()
-    .map(it => " A {it.card} could move the {it.piece.name} from {it.from} to {it.to}.")
-  outlook = Outlook(board)
+// A preview's cross and arrows, for someone who can't see them.
+pub fn describe_preview(outlook: Outlook, walks: [Walk]) -> Text {
+  moves = walks.map(it => " A {it.card} could move the {it.piece.name} from {it.from} to {it.to}.")
   warning: Text = if outlook.obstacle() is some(hit) {
     "With no more, {collision(hit)} "
   } else {
@@ -75,15 +66,14 @@ pub fn advice(safe_card: Card?) -> Text {
 
 pub fn refusal(height: Int) -> Text { "There's no sure landing from height {height}." }
 
-// Everything in the picture that matters, for someone who can't see it. During a preview, `lit` has
-// its card burned.
-pub fn describe(board: Board, ending: Ending?, lit: Board? = none) -> Text {
+// Everything in the picture that matters, for someone who can't see it.
+pub fn describe(board: Board, ending: Ending?, preview: Preview? = none) -> Text {
   lawn = board.lawn
   now = "{status(board, ending)} The marquee is on {lawn.marquee}, the couple on {lawn.couple}, "
     + "the band on {lawn.band} and the cake on {lawn.cake}."
   if ending is not none { return now }
   outlook = Outlook(board)
-  "{now} {heat(outlook)} {forecast(outlook, lit.map(it => Outlook(it)))}"
+  "{now} {heat(outlook)} {forecast(outlook, preview)}"
 }
 
 fn heat(outlook: Outlook) -> Text {
@@ -94,11 +84,10 @@ fn heat(outlook: Outlook) -> Text {
 }
 
 // A warning that a preview has put in the picture takes the place of the usual forecast.
-fn forecast(outlook: Outlook, lit: Outlook?) -> Text {
-  if lit is some(shown)
-      and shown.obstacle() is some(hit)
-      and shown.board.spent.last() is some(card) {
-    return "With the {card} and no more, {collision(hit)} The cross would be {place_of_cross(shown)}."
+fn forecast(outlook: Outlook, preview: Preview?) -> Text {
+  if preview is some(shown) and shown.outlook.obstacle() is some(hit) {
+    cross = place_of_cross(shown.outlook)
+    return "With the {shown.card} and no more, {collision(hit)} The cross would be {cross}."
   }
 
   match outlook.obstacle() {

@@ -1,4 +1,5 @@
 import rules/balloon { Balloon }
+import rules/game { Game }
 import rules/lawn { Lawn }
 import ./flight { Flight }
 import ./helpers { coast, every_moment, starts_of }
@@ -17,7 +18,7 @@ test "every preview comes true, unless a move that it warns of causes a crash" {
     lit = moment.position.board
     card = lit.spent[lit.spent.size - 1]
     before = moment.earlier[moment.earlier.size - 1]
-    said = preview(before, card)
+    said = preview(Preview(before, card))
     if lit.held.size > before.board.held.size {
       expect said.contains("The photographer gets ")
     } else {
@@ -67,7 +68,7 @@ test "at every moment, the description names what's in the way and the cross, un
       none => "on {cross}"
     }
 
-    previewed = describe_preview(board)
+    previewed = describe_preview(Outlook(board), board.walks())
     stop = coast(board).balloon.space
     if stop < cross {
       hit = things.first_where(it => it.1 == stop) else panic("something stopped it")
@@ -80,12 +81,14 @@ test "at every moment, the description names what's in the way and the cross, un
     }
 
     if moment.phase == :burning {
-      before = moment.earlier[moment.earlier.size - 1].board
-      during = describe(before, none, lit: board)
+      before = moment.earlier[moment.earlier.size - 1]
+      shown = Preview(before, board.spent[board.spent.size - 1])
+      during = describe(before.board, none, preview: shown)
+      expect describe_preview(shown.outlook, shown.walks) == previewed
       if stop < cross {
         expect during.ends_with(" on {stop}. The cross would be {place}.")
       } else {
-        expect during == describe(before, none)
+        expect during == describe(before.board, none)
       }
     }
   }
@@ -95,5 +98,5 @@ test "at every moment, the description names what's in the way and the cross, un
 test "a preview would warn of the lake too" {
   lawn = Lawn { marquee: 3, couple: 4, band: 5, cake: 6 }
   position = Game { board: Board(:first, Balloon { space: 9, height: 9 }, lawn), hand: [2] }
-  expect preview(position, 2).contains(" You'd land in the lake. ")
+  expect preview(Preview(position, 2)).contains(" You'd land in the lake. ")
 }
