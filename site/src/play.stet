@@ -2,8 +2,8 @@
 import router
 import rules/balloon { Card }
 import rules/game { Walk }
-import rules/lawn { Piece }
 import rules/solver
+import ./blame
 import ./flight { Flight, Phase }
 import ./logbook
 import ./preview { Preview }
@@ -28,8 +28,8 @@ pub live phase = @current.phase
 pub live earlier = @current.earlier
 pub live board = @position.board
 pub live ending = @current.ending()
-pub live blamed_turn = @current.blamed_turn()
-pub live comeback = if @blamed_turn is some(turn) { @current.comeback(turn) } else { none }
+pub live blamed_turn = blame.blamed_turn(@current)
+pub live comeback = if @blamed_turn is some(turn) { blame.comeback(@current, turn) } else { none }
 pub live is_choosing = @current.is_choosing()
 pub live one_lower = @current.one_lower()
 pub live last_walk = if @earlier.is_empty() { none } else { walk_on(@earlier.size - 1) }
@@ -114,8 +114,6 @@ pub fn put_back(card: Card) {
 pub fn can_burn(card: Card) -> Bool { @current.can_burn(card) }
 
 pub fn walk_on(turn: Int) -> Walk? { @current.walk_on(turn) }
-
-pub fn is_ducking(piece: Piece) -> Bool { @current.is_ducking(piece) }
 
 pub action burn(card: Card) {
   skip if running

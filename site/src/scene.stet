@@ -1,5 +1,5 @@
 // The side-on picture of the flight.
-import rules/lawn { Piece }
+import rules/lawn { Piece, party_height }
 import rules/outlook { Outlook }
 import ./chalk/endings { Aftermath }
 import ./chalk/figures { Balloon, Ducking, Figure, Flame, Marquee }
@@ -93,7 +93,7 @@ view Party() {
   for piece in Piece.all if not is_hit(play.board.lawn.space_of(piece)) {
     <At id={piece.name} class="glides" space={play.board.lawn.space_of(piece)}>
       <g class.hurrying={play.phase == :replying and play.last_walk?.piece == piece}>
-        if play.is_ducking(piece) { <Ducking piece={piece}/> } else { <Figure piece={piece}/> }
+        if is_ducking(piece) { <Ducking piece={piece}/> } else { <Figure piece={piece}/> }
       </g>
     </At>
   }
@@ -104,6 +104,15 @@ view Party() {
 
 fn is_hit(space: Int) -> Bool {
   play.ending is not none and play.board.balloon.space == space
+}
+
+// Whether this piece has been moved under a basket that's too low for it, or is on its way through.
+fn is_ducking(piece: Piece) -> Bool {
+  balloon = play.board.balloon
+  if play.phase == :resting or balloon.height >= party_height { return false }
+  if play.board.lawn.space_of(piece) == balloon.space { return true }
+  walk = play.last_walk else return false
+  play.phase == :replying and walk.piece == piece and walk.from < balloon.space < walk.to
 }
 
 view Flyer() {
