@@ -69,6 +69,8 @@ pub fn Flight.from_height(wedding: Wedding, height: Int) -> Flight? {
   Flight { wedding, start_height: height, position: try wedding.deal_from(height) }
 }
 
+pub fn Flight.is_lower(self) -> Bool { @start_height < @wedding.height }
+
 // A flight is judged only where a drift ends, as it is by the solver. In the middle of a turn,
 // someone may step onto the space that the balloon is leaving, and isn't hit.
 pub fn Flight.ending(self) -> Ending? {

@@ -18,10 +18,15 @@ pub fn has_landed(wedding: Wedding) -> Bool { @saved.value.landed.has(wedding.nu
 
 pub fn has_seen(ending: Ending) -> Bool { @saved.value.endings.has(ending) }
 
-// The next wedding that still needs a landing, in either season, going round if need be.
-pub fn next_after(number: Int) -> Wedding? {
-  remaining = Wedding.all.filter(it => not has_landed(it))
-  remaining.first_where(it => it.number() > number) else try remaining.first()
+// The weddings that still need a landing, in either season.
+live remaining = Wedding.all.filter(it => not has_landed(it))
+
+// The first that needs a landing, or wedding 1 if none does.
+pub fn wedding_to_open() -> Wedding { @remaining.first() else Wedding.all[0] }
+
+// The next that needs a landing, going round if need be.
+pub fn next_after(wedding: Wedding) -> Wedding? {
+  @remaining.first_where(it => it.number() > wedding.number()) else try @remaining.first()
 }
 
 pub fn record(wedding: Wedding, ending: Ending, is_lower: Bool) {

@@ -1,19 +1,19 @@
 // The flight that's on the screen, and the pace at which its turns play out.
-import router
 import rules/balloon { Card }
 import rules/game { Walk }
 import rules/solver
 import ./blame
 import ./flight { Flight, Phase }
+import ./link
 import ./logbook
 import ./preview { Preview }
-import ./season { Wedding, lowest_start }
+import ./season { Wedding }
 import ./sound
 
-var current = opening_flight()
+var current = link.opening.flight
 
 // The lower start that the link asked for and didn't get, until a burn or another wedding.
-pub var refused_height = opening_refusal(@current)
+pub var refused_height = link.opening.refused_height
 
 // The card that the pilot is thinking of burning.
 var considered: Card? = none
@@ -22,7 +22,7 @@ pub var wants_hint = false
 
 pub live wedding = @current.wedding
 pub live start_height = @current.start_height
-pub live is_lower = @start_height < @wedding.height
+pub live is_lower = @current.is_lower()
 pub live position = @current.position
 pub live phase = @current.phase
 pub live earlier = @current.earlier
@@ -46,44 +46,15 @@ pub fn start(next: Wedding) {
   if next != @wedding { @refused_height = none }
   if not @current.start(next) { return }
   interrupt()
-  show_address()
+  link.show(@current)
 }
 
 pub fn fly_lower() {
   next = @current.one_lower() else return
   interrupt()
   @current = next
-  show_address()
+  link.show(@current)
 }
-
-// The address names the wedding and any lower start, so that a friend can be sent the same deal.
-fn show_address() {
-  if @is_lower {
-    router.replace("?wedding={@wedding.number()}&height={@start_height}")
-  } else {
-    router.replace("?wedding={@wedding.number()}")
-  }
-}
-
-task correct_address {
-  if @refused_height is not none { show_address() }
-}
-
-fn opening_flight() -> Flight {
-  linked = linked_wedding() else return Flight(logbook.next_after(0) else :ada)
-  height = linked_height() else return Flight(linked)
-  Flight.from_height(linked, height) else Flight(linked)
-}
-
-fn opening_refusal(opening: Flight) -> Int? {
-  height = try linked_height()
-  is_refused = linked_wedding() is not none and lowest_start <= height < opening.start_height
-  if is_refused { height } else { none }
-}
-
-fn linked_height() -> Int? { router.query("height")?.to_int() }
-
-fn linked_wedding() -> Wedding? { season.numbered(try router.query("wedding")?.to_int()) }
 
 // Turns are counted from 0.
 pub fn go_back_to(turn: Int) {
@@ -96,6 +67,10 @@ pub fn undo() {
 
 fn interrupt() {
   burn.stop()
+  clear_preview_and_hint()
+}
+
+fn clear_preview_and_hint() {
   @considered = none
   @wants_hint = false
 }
@@ -120,8 +95,7 @@ pub action burn(card: Card) {
 
   if not @current.burn(card) { return }
   @refused_height = none
-  @considered = none
-  @wants_hint = false
+  clear_preview_and_hint()
   sound.burner(card)
   while @phase != :resting {
     if @phase == :replying and @last_walk is some(walk) { sound.footsteps(walk.card) }

@@ -15,7 +15,7 @@ pub view Verdict(ending: Ending) {
 }
 
 view Victory() {
-  live next = logbook.next_after(play.wedding.number())
+  live next = logbook.next_after(play.wedding)
   live landings = logbook.landings(play.wedding.season())
   live total = weddings_of(play.wedding.season()).size
 
