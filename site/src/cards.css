@@ -1,22 +1,13 @@
-section {
-  display: grid;
-  gap: 0.9rem 0.5rem;
-  align-content: start;
-}
-
+section { display: grid; align-content: start }
 p { margin: 0 }
-
-.cards {
-  display: flex;
-  gap: 0.9rem;
-}
+.cards { display: flex }
 
 .burner, .held {
   display: grid;
   place-content: center;
   justify-items: center;
   gap: 0;
-  aspect-ratio: 5 / 7;
+  aspect-ratio: 1 / var(--card-shape);
   min-width: 0;
   padding: 0;
   border: 2px solid;
@@ -27,7 +18,7 @@ p { margin: 0 }
 b { font-size: 2.2em; line-height: 1.1 }
 
 .burner {
-  flex: 0 1 4.6rem;
+  flex: 0 1 var(--card-width);
   color: var(--orange);
   opacity: 1;
   transition: scale 0.15s, opacity 0.2s;
@@ -43,14 +34,14 @@ b { font-size: 2.2em; line-height: 1.1 }
 .again { position: absolute; top: 103%; font-size: 0.8em; line-height: 1; white-space: nowrap; justify-self: center }
 .burner.gone { border-style: dashed; color: var(--dim); opacity: 0.22; background: none }
 
-.opponent { grid-template-columns: minmax(0, 1fr) 8rem; grid-template-rows: auto 1fr }
+.opponent { grid-template-rows: auto 1fr }
 .opponent > svg { grid-area: 1 / 2 / 3; width: 100% }
 .opponent .cards { justify-content: end; align-items: start; gap: 0.4rem }
 .patter { color: var(--pink); text-align: right }
 small { max-width: 21rem; color: var(--dim); font-size: 0.9em; text-align: right }
 
 .held {
-  flex: 0 1 3.6rem;
+  flex: 0 1 var(--held-width);
   color: var(--pink);
   font-size: 0.85em;
 }
@@ -74,18 +65,4 @@ small { max-width: 21rem; color: var(--dim); font-size: 0.9em; text-align: right
 /* The cards have the theme's colors already. Forcing them would rub out the second of a pair. */
 @media (forced-colors: active) {
   .burner, .held { forced-color-adjust: none }
-}
-
-@media (width < 46rem) {
-  .hand .cards { justify-content: center; gap: 0.7rem }
-  .held { flex-basis: 2.6rem }
-  .opponent { grid-template-columns: minmax(0, 1fr) 5.5rem }
-}
-
-@media (orientation: landscape) and ((width < 46rem) or (height < 34rem)) {
-  section { row-gap: 0.4rem; line-height: 1.2 }
-  .hand .cards { gap: 0.6rem }
-  .burner { flex-basis: 3rem }
-  .held { flex-basis: 2.2rem }
-  .opponent { grid-template-columns: minmax(0, 1fr) 3.5rem }
 }

@@ -11,11 +11,6 @@ g.obstacle text {
   paint-order: stroke;
 }
 
-/* These would be too small to read. */
-@media (width < 46rem), (height < 34rem) {
-  .caption { display: none }
-}
-
 /* There's no red here, so a step that would hit something is filled in. */
 @media (forced-colors: active) {
   .step.red circle { fill: currentColor }

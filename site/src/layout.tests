@@ -1,4 +1,4 @@
-// What can be seen and reached in each size of window.
+// What can be seen and reached in each size of window. site/layout.css lists the layouts.
 import test_tabs { BoundingBox, BrowserTab, css, open_tab, wait }
 import ./helpers {
   every_moment, fly, fly_by_keys, held, one_turn, open_touch_tab, place_of, starts_of, status,

@@ -20,13 +20,12 @@
 @keyframes sway { from { rotate: -2deg } to { rotate: 2deg } }
 @keyframes flicker { from { scale: 0.7 0.9 } to { scale: 0.9 1.3 } }
 
-/* The picture is 1.875 times as wide as it's high, and leaves room for the cards below it. */
+/* This holds the picture and the words in its sky. layout.css sets its width. */
 .stage {
   position: relative;
   display: grid;
   grid-template-columns: minmax(0, 1fr);
   justify-self: center;
-  width: min(93.75%, max(187.5dvh - 32rem, 28rem));
 }
 
 /* Words that don't fit in the sky make it taller. Their margins are shares of its width. */
@@ -34,15 +33,13 @@
 .scene { align-self: end }
 
 .premise {
-  align-self: start;
-  margin: 16% 14% 0 24%;
   font-size: clamp(0.85rem, min(2vw, 2.8dvh), 1.7rem);
   line-height: 1.3;
   text-align: center;
   rotate: -1.5deg;
 }
 
-.premise span { display: block; font-size: 1.4em }
+.premise span { display: block }
 
 .notices {
   container-type: inline-size;
@@ -70,7 +67,7 @@
 /* This is a wiped patch of sky, above the marquee and beyond the first turn's heat. */
 .new-rules {
   width: fit-content;
-  margin: auto 1% 21.9% 31%;
+  margin: auto 1% var(--above-marquee) 31%;
   background: color-mix(in srgb, var(--board) 75%, transparent);
   box-shadow: 0 0 1em color-mix(in srgb, var(--board) 75%, transparent);
   font-size: max(0.75rem, 2.05cqw);
@@ -101,20 +98,3 @@
 
 @keyframes develop { from { opacity: 0; scale: 1.4; rotate: 18deg } }
 @keyframes flash { from { opacity: 0.45 } }
-
-@media (width < 46rem), (height < 34rem) {
-  .scene { --lettering: 38px; stroke-width: 4; mask-image: none }
-  .stage { width: min(100% + 1.8rem, max(187.5dvh - 47rem, 20rem)); margin-block: 0.5rem }
-  .premise { align-self: center; width: max(62%, min(12rem, 74%)); margin: 1.1rem 0 21.9% 24% }
-  .premise span { font-size: 1.2em }
-}
-
-/* Here the cards are beside the picture. */
-@media (orientation: landscape) and ((width < 46rem) or (height < 34rem)) {
-  .stage { align-self: start; width: min(100% + 1rem, max(187.5dvh - 11rem, 20rem)); margin-block: 0 }
-}
-
-/* And here they're just below it. */
-@media (orientation: landscape) and (width < calc(260px + 18rem)) {
-  .stage { width: min(100% + 1.8rem, max(187.5dvh - 25rem, 20rem)); margin-bottom: 0.3rem }
-}
