@@ -4,6 +4,8 @@ import ./chalk/figures { Flame, Photographer }
 import ./play
 import ./words
 
+live raised = play.preview?.card
+
 pub view Hand() {
   <section class="hand" aria-label="Your burner cards">
     <p>
@@ -21,7 +23,6 @@ pub view Hand() {
 // under the pointer, and the focus stays where it was.
 view Pile(card: Card) {
   live left = play.position.hand.count(it => it == card)
-  live is_previewed = play.preview?.card == card
 
   // If the pointer can't hover, its first tap previews the card and its second burns it.
   var is_first_tap = false
@@ -29,7 +30,7 @@ view Pile(card: Card) {
   <button
     class="plain burner"
     class.pair={@left == 2}
-    class.raised={@is_previewed}
+    class.raised={@raised == card}
     class.hinted={play.hint == card}
     class.gone={@left == 0}
     aria-label="Burn {card}"
@@ -39,14 +40,14 @@ view Pile(card: Card) {
     on.pointerleave={if can_hover(event) { play.put_back(card) }}
     on.focus={play.consider(card)}
     on.blur={play.put_back(card)}
-    on.pointerdown={@is_first_tap = not can_hover(event) and not @is_previewed}
+    on.pointerdown={@is_first_tap = not can_hover(event) and @raised != card}
     on.click={
       if @is_first_tap and event.click_count > 0 { play.consider(card) } else { play.burn(card) }
     }
   >
     <b>"{card}"</b>
     <svg class="chalk" viewBox="-20 -42 40 46" aria-hidden="true"><Flame/></svg>
-    if @is_first_tap and @is_previewed { <span class="again">"tap again"</span> }
+    if @is_first_tap and @raised == card { <span class="again">"tap again"</span> }
   </button>
 }
 

@@ -149,7 +149,7 @@ fn reply(edit board: Board) -> Phase {
 }
 
 // How things stood as a turn began, or how they stand now if it hasn't begun. Turns count from 0.
-pub fn Flight.at(self, turn: Int) -> Game { @earlier.get(turn) else @position }
+pub fn Flight.at(self, turn: Int) -> read Game { @earlier.get(turn) else @position }
 
 // Who the photographer moved on a turn, if anyone has been.
 pub fn Flight.walk_on(self, turn: Int) -> Walk? {

@@ -8,24 +8,28 @@ import ./chalk/grid { At }
 
 pub view Forecast(outlook: Outlook) {
   live balloon = outlook.board.balloon
-  live places = [(@balloon.space, @balloon.height)] + outlook.steps.map(it => (it.space, it.height))
-  live points = @places.map(((space, height)) => "{grid.x(space)},{grid.y(height)}")
+  live cross = outlook.cross()
+  live obstacle = outlook.obstacle()
+  live points =
+    [point(@balloon.space, @balloon.height)] + outlook.steps.map(it => point(it.space, it.height))
 
   <polyline class="path" stroke-dasharray="9 10" points={@points.join(" ")}/>
-  for step in outlook.steps if step.space < outlook.cross() {
+  for step in outlook.steps if step.space < @cross {
     <At class="step" class.red={step.touches is not none} space={step.space} height={step.height}>
       <circle class="blank" r="0.75em"/>
       <text y="0.35em">"{step.height}"</text>
     </At>
-    if outlook.obstacle() is some(hit) and hit.space == step.space {
+    if @obstacle is some(hit) and hit.space == step.space {
       <Obstacle thing={hit.ending} space={step.space} height={step.height}/>
     }
   }
-  <Cross space={outlook.cross()} below={outlook.under_cross()} is_safe={outlook.is_cross_safe()}/>
+  <Cross space={@cross} below={outlook.under_cross()} is_safe={outlook.is_cross_safe()}/>
   for lift in @balloon.lifts() {
     <Heat lift={lift} turns={lift.space - @balloon.space} is_late={outlook.is_too_late(lift)}/>
   }
 }
+
+fn point(space: Int, height: Int) -> Text { "{grid.x(space)},{grid.y(height)}" }
 
 // The name goes under the step's number, clear of any heat, unless there's no room above the grass.
 view Obstacle(thing: Ending, space: Int, height: Int) {

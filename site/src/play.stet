@@ -1,6 +1,5 @@
 // The flight that's on the screen, and the pace at which its turns play out.
 import rules/balloon { Card }
-import rules/game { Walk }
 import rules/solver
 import ./blame
 import ./flight { Flight, Phase }
@@ -32,7 +31,10 @@ pub live blamed_turn = blame.blamed_turn(@current)
 pub live comeback = if @blamed_turn is some(turn) { blame.comeback(@current, turn) } else { none }
 pub live is_choosing = @current.is_choosing()
 pub live one_lower = @current.one_lower()
-pub live last_walk = if @earlier.is_empty() { none } else { walk_on(@earlier.size - 1) }
+
+// Who the photographer moved on each turn so far.
+pub live walks = List.filled_by(@earlier.size, turn => @current.walk_on(turn))
+pub live last_walk = @walks.last() else none
 
 pub live preview = if @considered is some(card) and can_burn(card) {
   Preview(@position, card)
@@ -87,8 +89,6 @@ pub fn put_back(card: Card) {
 }
 
 pub fn can_burn(card: Card) -> Bool { @current.can_burn(card) }
-
-pub fn walk_on(turn: Int) -> Walk? { @current.walk_on(turn) }
 
 pub action burn(card: Card) {
   skip if running

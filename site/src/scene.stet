@@ -80,7 +80,7 @@ view Smudges() {
     <At id="old-balloon-{turn}" space={balloon.space} height={balloon.height}>
       <g class="smudge"><Balloon/></g>
     </At>
-    if play.walk_on(turn) is some(walk) {
+    if play.walks.get(turn) is some(some(walk)) {
       <At id="old-piece-{turn}" space={walk.from}>
         <g class="smudge"><Figure piece={walk.piece}/></g>
       </At>
@@ -109,7 +109,7 @@ fn is_hit(space: Int) -> Bool {
 // Whether this piece has been moved under a basket that's too low for it, or is on its way through.
 fn is_ducking(piece: Piece) -> Bool {
   balloon = play.board.balloon
-  if play.phase == :resting or balloon.height >= party_height { return false }
+  if balloon.height >= party_height or play.phase == :resting { return false }
   if play.board.lawn.space_of(piece) == balloon.space { return true }
   walk = play.last_walk else return false
   play.phase == :replying and walk.piece == piece and walk.from < balloon.space < walk.to
