@@ -59,9 +59,6 @@ pub fn status(tab: BrowserTab) -> Text { tab.texts(css(".ledge [role=status]")).
 // What the page says, and reads out, about a lower start.
 pub fn began(tab: BrowserTab) -> Text { tab.texts(css("[aria-live] .began")).join("") }
 
-// What it says, and reads out, about a start that was refused.
-pub fn refusal(tab: BrowserTab) -> Text { tab.texts(css(".refused[role=alert]")).join("") }
-
 pub fn held(tab: BrowserTab) -> Text { tab.texts(css(".held")).join(" ") }
 
 // Where the flight ends if nothing more is burned and nobody moves.

@@ -1,5 +1,5 @@
-import test_tabs { css, open_blank_tab, open_tab }
-import ./helpers { began, refusal, status }
+import test_tabs { BrowserTab, css, open_blank_tab, open_tab }
+import ./helpers { began, status }
 import ./season { Wedding }
 
 with test_tabs
@@ -75,3 +75,6 @@ test "a link's height is ignored unless it's a lower start of that wedding" {
     expect status(tab) == "Space 1, height 8." and refusal(tab) == "" and tab.address() == link
   }
 }
+
+// What the page says, and reads out, about a start that was refused.
+fn refusal(tab: BrowserTab) -> Text { tab.texts(css(".refused[role=alert]")).join("") }
