@@ -24,15 +24,25 @@ test "a burned card goes to the photographer, who spends it on the cake" {
   expect tab.texts(css(".burner.gone")) == ["3", "4"]
 }
 
+// README.md shows this flight to a new player.
 test "a careful pilot skims the icing and lands" {
   tab = open_tab("/")
-  fly(tab, [4, 3, 5, 2])
-  expect tab.count(css(".trembling")) == 0
-  fly(tab, [2])
-  expect status(tab) == "Space 6, height 2. A finger's width above the icing!"
-  expect tab.count(css(".trembling")) == 1
-  fly(tab, [6])
-  expect status(tab) == "Empty grass. You win!"
+  for (card, kept, band, cake, said) in [
+    (4, "4", 2, 9, "Space 2, height 4."),
+    (3, "4", 2, 6, "Space 3, height 4. Just over the marquee!"),
+    (5, "4 5", 2, 6, "Space 4, height 3."),
+    (2, "4 5", 4, 6, "Space 5, height 4."),
+    (2, "4 5 2", 4, 6, "Space 6, height 2. A finger's width above the icing!"),
+    (6, "4 5 2 6", 4, 6, "Empty grass. You win!"),
+  ] {
+    fly(tab, [card])
+    expect status(tab) == said and held(tab) == kept
+    expect ["#band", "#couple", "#cake"].map(it => place_of(tab, it).0) == [band, 5, cake]
+    is_close = said.ends_with("marquee!") or said.ends_with("icing!")
+    expect tab.count(css(".trembling")) == if is_close { 1 } else { 0 }
+  }
+
+  expect place_of(tab, "#aftermath") == (7, 0)
 }
 
 test "a double click burns only one of a pair" {
